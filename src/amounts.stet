@@ -1,0 +1,5 @@
+// The numbers that a designer enters. Their range is far wider than any microphone needs, and keeps
+// the solver's cubes and quotients clear of overflow and underflow.
+
+pub type Positive = F64 where 1e-6 <= it <= 1e6, "must be from 0.000001 to 1000000"
+pub type NonNegative = F64 where 0.0 <= it <= 1e6, "must be from 0 to 1000000"
