@@ -1,0 +1,54 @@
+// Capsules for the tests of several modules.
+import ./amounts { NonNegative }
+import ./backplate { Backplate, HoleCircle, ProfilePoint }
+import ./capsule { Capsule }
+
+// The textbook case: a flat, solid backplate as wide as the foil.
+pub fn plain_disc() -> Capsule {
+  Capsule {
+    foil_radius_mm: 4.5,
+    tension_n_per_m: 3000.0,
+    gap_um: 20.0,
+    backplate: Backplate { radius_mm: 4.5 },
+  }
+}
+
+// The plain disc with a profile, given as (radius, depth) pairs.
+pub fn profiled(points: [(NonNegative, NonNegative)]) -> Capsule {
+  profile = points.map(((radius_mm, depth_um)) => ProfilePoint { radius_mm, depth_um })
+  Capsule { ..plain_disc(), backplate: Backplate { radius_mm: 4.5, profile } }
+}
+
+// What a test generates in order to get a capsule that can be built.
+pub data Sketch {
+  tension: u8,
+  gap: u8,
+  plate: u8,
+  depths: [u8; 4],
+  holes: u8,
+  has_center_hole: Bool,
+}
+
+pub fn Sketch.capsule(self) -> Capsule {
+  var holes = List<HoleCircle>()
+  if @has_center_hole {
+    holes.push(HoleCircle { circle_radius_mm: 0.0, count: 1, diameter_mm: 1.2 })
+  }
+
+  count = Int(@holes) % 13
+  if count > 0 {
+    holes.push(HoleCircle { circle_radius_mm: 2.0, count, diameter_mm: 1.0 })
+  }
+
+  profile = List.filled_by(4, i => ProfilePoint {
+    radius_mm: 1.1 * F64(i),
+    depth_um: F64(@depths[i]) / 8.0,
+  })
+
+  Capsule {
+    foil_radius_mm: 4.5,
+    tension_n_per_m: 500.0 + 20.0 * F64(@tension),
+    gap_um: 10.0 + F64(@gap) / 8.0,
+    backplate: Backplate { radius_mm: 4.5 - 0.3 * F64(@plate % 6), profile, holes },
+  }
+}
