@@ -1,0 +1,124 @@
+// Follows the balanced shapes from the flat foil, through the turning point where it pulls in.
+//
+// Each step prescribes the movement of whichever ring is closing its gap fastest, and solves for
+// the voltage. That ring keeps moving where the voltage turns back, so the turn is like any other
+// step.
+import ./balance { Shape, settle }
+import ./capsule { Ring }
+
+// A stride is the share of its remaining gap that the fastest ring closes in one step.
+const longest_stride = 0.08
+const curve_stride = 0.02
+
+// The voltage is flat at the turning point, so its error there is about the square of this.
+const shortest_stride = 1e-6
+
+// Far more than any branch takes, unless rounding has stopped it from moving.
+const max_steps = 10_000
+
+// The solver lost the solution, so nothing is known about the capsule.
+pub data Unsolved {}
+
+// The last stable shape, whose voltage is the pull-in voltage.
+pub fn turning_point(rings: [Ring]) -> Shape {
+  claim if succeeds { result.is_stable() }
+
+  climb(rings, F64.infinity())
+}
+
+// The stable shape at a voltage that is below pull-in.
+pub fn shape_at(rings: [Ring], voltage: F64) -> Shape {
+  claim if succeeds { result.is_stable() }
+
+  drive = voltage * voltage
+  below = climb(rings, drive)
+  shape = settle(rings, below.center(), drive, :drive) else fail Unsolved {}
+  if not shape.is_stable() { fail Unsolved {} }
+  shape
+}
+
+// The shapes from the flat foil to the turning point, and on down the unstable branch until the
+// narrowest gap is a quarter of what it was at the turn.
+pub fn curve(rings: [Ring]) -> List<Shape> {
+  turn = turning_point(rings)
+  last_gap = narrowest_gap(rings, turn) / 4.0
+  var shape = flat(rings), shapes: List<Shape> = [shape]
+  for _ in 0..max_steps {
+    next = step(rings, shape, curve_stride)
+    if shape.is_stable() and not next.is_stable() { shapes.push(turn) }
+    shapes.push(next)
+    if narrowest_gap(rings, next) < last_gap { return shapes }
+    shape = next
+  }
+
+  fail Unsolved {}
+}
+
+// The least distance from the foil to the backplate's metal.
+pub fn narrowest_gap(rings: [Ring], shape: Shape) -> F64 {
+  var narrowest = F64.infinity()
+  for i, ring in rings {
+    electrode = ring.electrode else continue
+    narrowest = min(narrowest, electrode.gap - shape.deflections[i].value)
+  }
+
+  narrowest
+}
+
+fn flat(rings: [Ring]) -> Shape { settle(rings, 0.0, 0.0, :drive) else fail Unsolved {} }
+
+// Climbs the stable branch until it ends, or the drive would pass the limit.
+fn climb(rings: [Ring], max_drive: F64) -> Shape {
+  claim if succeeds { result.is_stable() }
+
+  var shape = flat(rings), stride = longest_stride
+  if not shape.is_stable() { fail Unsolved {} }
+  for _ in 0..max_steps {
+    invariant shape.is_stable()
+
+    next = step(rings, shape, stride)
+    if next.is_stable() and next.drive <= max_drive { shape = next } else { stride /= 2.0 }
+    if stride < shortest_stride { return shape }
+  }
+
+  fail Unsolved {}
+}
+
+// Moves along the branch by the stride, or by less where it bends too sharply for that.
+fn step(rings: [Ring], from: Shape, stride: F64) -> Shape {
+  if stride < shortest_stride { fail Unsolved {} }
+  try_step(rings, from, stride) else step(rings, from, stride / 2.0)
+}
+
+fn try_step(rings: [Ring], from: Shape, stride: F64) -> Shape? {
+  // This is the direction that leaves the rim in place.
+  (center_speed, drive_speed) = (-from.rim.by_drive, from.rim.by_center)
+  var leader = 0, leader_speed = 0.0, fastest = 0.0
+  for i, deflection in from.deflections {
+    electrode = rings[i].electrode else continue
+    speed = deflection.by_center * center_speed + deflection.by_drive * drive_speed
+    closing = speed.abs() / (electrode.gap - deflection.value)
+    if closing > fastest { (leader, leader_speed, fastest) = (i, speed, closing) }
+  }
+
+  distance = stride / fastest
+  next = try settle(
+    rings,
+    from.center() + distance * center_speed,
+    from.drive + distance * drive_speed,
+    :ring(leader, from.deflections[leader].value + distance * leader_speed),
+  )
+
+  // A shape that's much further off than was predicted may be on another part of the branch.
+  if is_within(rings, from, next, 2.0 * stride) { next } else { none }
+}
+
+fn is_within(rings: [Ring], from: Shape, to: Shape, stride: F64) -> Bool {
+  for i, ring in rings {
+    electrode = ring.electrode else continue
+    before = from.deflections[i].value
+    if (to.deflections[i].value - before).abs() > stride * (electrode.gap - before) { return false }
+  }
+
+  true
+}

@@ -1,0 +1,68 @@
+import ./amounts { NonNegative }
+import ./balance { permittivity }
+import ./capsule { RingCount }
+import ./plain_model { Grid }
+import ./samples { Sketch, plain_disc, profiled }
+
+// On the unit disc, the equation Δu = λ/(1 + u)² is known to turn at λ = 0.78923, u(0) = -0.4443.
+fn disc_turn(count: RingCount) -> (F64, F64) {
+  turn = turning_point(plain_disc().rings(count))
+  lambda = permittivity * turn.drive * (4.5e-3).powi(2) / (2.0 * 3000.0 * (20e-6).powi(3))
+  (lambda, turn.center() / 20e-6)
+}
+
+test "a plain disc turns where the literature says" {
+  (lambda, center) = disc_turn(1000)
+  expect lambda.is_near(0.78923, 1e-5) and center.is_near(0.4443, 1e-4)
+}
+
+test "twice the rings leave a quarter of the error" {
+  exact = disc_turn(3200).0
+  expect ((disc_turn(50).0 - exact) / (disc_turn(100).0 - exact)).is_near(4.0, 0.6)
+}
+
+test "a plain solver rests just below the pull-in voltage, and collapses just above" (
+  sketch: Sketch,
+) {
+  capsule = sketch.capsule()
+  pull_in = turning_point(capsule.rings(100)).voltage()
+  grid = Grid(capsule)
+  expect grid.relax(0.998 * pull_in) is not none
+  expect grid.relax(1.002 * pull_in) is none
+}
+
+test "the shape at a voltage is where a plain solver comes to rest" (sketch: Sketch, level: u8) {
+  capsule = sketch.capsule()
+  rings = capsule.rings(100)
+  voltage = turning_point(rings).voltage() * (F64(level) + 0.001) / 280.0
+  rest = Grid(capsule).relax(voltage) else panic("it's below pull-in")
+  expect (shape_at(rings, voltage).center() / rest.center).is_near(1.0, 0.003)
+}
+
+fn expect_one_turn(rings: [Ring]) {
+  shapes = curve(rings)
+  stable = shapes.count(shape => shape.is_stable())
+  expect 2 < stable < shapes.size
+  expect shapes[..stable].all(shape => shape.is_stable())
+  expect every i in 1..stable { shapes[i - 1].drive < shapes[i].drive }
+  expect shapes[stable - 1].drive == turning_point(rings).drive
+  expect shapes[stable..].all(shape => shape.drive < shapes[stable - 1].drive)
+}
+
+test "the curve rises stably to the turning point, and falls back unstably" (sketch: Sketch) {
+  expect_one_turn(sketch.capsule().rings(30))
+}
+
+fn ridge_by_the_rim(floor_um: NonNegative) -> List<Ring> {
+  profiled([(4.1, floor_um), (4.101, 0.0), (4.3, 0.0), (4.301, floor_um)]).rings(100)
+}
+
+test "the turn is followed where a ridge by the rim pulls in" {
+  expect_one_turn(ridge_by_the_rim(each(80.0, 2000.0)))
+}
+
+// The floor has to be near enough to pull, so that it lets go as the voltage falls.
+test "the branch is followed where the center moves back" {
+  centers = curve(ridge_by_the_rim(80.0)).map(shape => shape.center())
+  expect any i in 1..centers.size { centers[i] < centers[i - 1] }
+}
