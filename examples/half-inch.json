@@ -1,0 +1,17 @@
+{
+  "foil": { "radius_mm": 4.45, "tension_n_per_m": 3160 },
+  "gap_um": 21,
+  "backplate": {
+    "radius_mm": 3.6,
+    "profile": [
+      { "radius_mm": 0, "depth_um": 2 },
+      { "radius_mm": 1.8, "depth_um": 1.5 },
+      { "radius_mm": 3.6, "depth_um": 0 }
+    ],
+    "holes": [{ "circle_radius_mm": 2.0, "count": 6, "diameter_mm": 1.0 }]
+  },
+  "bias_v": 200,
+  "margin_percent": 50,
+  "stray_capacitance_pf": 1.5,
+  "back_volume_mm3": 130
+}

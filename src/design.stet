@@ -1,0 +1,40 @@
+// The designer's file.
+import json { Json }
+import ./amounts { NonNegative, Positive }
+import ./backplate { Backplate }
+import ./capsule { Capsule }
+import ./margin { Trial }
+
+pub data Design is Json {
+  foil: Foil,
+  gap_um: Positive,
+  backplate: Backplate,
+  bias_v: Positive,
+  margin_percent: NonNegative,
+  stray_capacitance_pf: NonNegative = 0.0,
+  back_volume_mm3: Positive? = none,
+}
+
+pub data Foil is Json { radius_mm: Positive, tension_n_per_m: Positive }
+
+pub data BadDesign { reason: Text }
+
+// Unknown names are refused, since a misspelled one would describe another capsule.
+pub fn parse(source: [u8]) -> Design {
+  json.decode_strict<Design>(source) catch e { fail BadDesign { reason: "{e}" } }
+}
+
+// The capsule as drawn.
+pub fn Design.nominal(self) -> Trial {
+  capsule = Capsule {
+    foil_radius_mm: @foil.radius_mm,
+    tension_n_per_m: @foil.tension_n_per_m,
+    gap_um: @gap_um,
+    backplate: @backplate,
+    stray_capacitance_pf: @stray_capacitance_pf,
+    back_volume_mm3: @back_volume_mm3,
+  }
+
+  if capsule.flaw() is some(reason) { fail BadDesign { reason } }
+  Trial { capsule, bias_v: @bias_v, margin_percent: @margin_percent }
+}

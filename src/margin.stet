@@ -1,0 +1,26 @@
+// The voltage margin that a capsule has to keep.
+import ./amounts { NonNegative, Positive }
+import ./capsule { Capsule }
+import ./operating
+
+// A capsule, and what's asked of it.
+pub data Trial { capsule: Capsule, bias_v: Positive, margin_percent: NonNegative }
+
+pub table Verdict | label: Str {
+  passes          | "passes"
+  short           | "too little margin"
+  collapses       | "collapses"
+}
+
+pub fn Trial.verdict(self, pull_in: F64) -> Verdict {
+  claim if result == :passes { pull_in >= @bias_v * (1.0 + @margin_percent / 100.0) }
+
+  // Even if no margin is asked for, a foil that would snap doesn't pass.
+  claim if result == :passes { @bias_v < pull_in }
+
+  if not operating.holds(pull_in, @bias_v) { return :collapses }
+  if pull_in >= @bias_v * (1.0 + @margin_percent / 100.0) { :passes } else { :short }
+}
+
+// How far the pull-in voltage is above the bias.
+pub fn Trial.kept_percent(self, pull_in: F64) -> F64 { 100.0 * (pull_in / @bias_v - 1.0) }

@@ -1,0 +1,90 @@
+// What the commands print.
+import unicode
+import ./branch
+import ./margin { Trial }
+import ./operating { OperatingPoint, Solution }
+
+pub fn solution(trial: Trial, solved: Solution) -> Text {
+  margin = "{kept(trial, solved.pull_in)} ({trial.margin_percent}% required)"
+  var rows: List<List<Text>> = [
+    ["Gap", "{trial.capsule.gap_um} µm"],
+    ["Bias", "{trial.bias_v} V"],
+    ["Pull-in voltage", "{figure_below(solved.pull_in)} V"],
+    ["Margin", margin],
+    ["Verdict", "{trial.verdict(solved.pull_in).label}, at nominal dimensions"],
+  ]
+  point = solved.point
+    else return unicode.format_table(rows, [])
+      + "\nThe foil snaps against the backplate at this bias, so there's no operating point.\n"
+
+  rows.append(point_rows(point))
+  "{unicode.format_table(rows, [])}\n{shape_table(trial, point)}"
+}
+
+fn point_rows(point: OperatingPoint) -> List<List<Text>> {
+  flat = figure(point.flat_capacitance * 1e12)
+  decibels = (20.0 * point.sensitivity.log10()).to_fixed(2)
+  [
+    ["Center deflection", "{figure(point.shape.center() * 1e6)} µm"],
+    ["Narrowest gap", "{figure(branch.narrowest_gap(point.rings, point.shape) * 1e6)} µm"],
+    ["Capacitance", "{figure(point.capacitance * 1e12)} pF ({flat} pF with no bias)"],
+    ["Sensitivity", "{figure(point.sensitivity * 1e3)} mV/Pa ({decibels} dB re 1 V/Pa)"],
+  ]
+}
+
+// The bowed shape at each tenth of the foil's radius.
+fn shape_table(trial: Trial, point: OperatingPoint) -> Text {
+  rim_mm = trial.capsule.foil_radius_mm
+  points = outline(trial, point)
+  var rows: List<List<Text>> = [["radius mm", "deflection µm"]]
+  for tenth in 0..=10 {
+    radius_mm = rim_mm * (F64(tenth) / 10.0)
+    next = 1 + points[1..].partition_point(each => each.radius_mm < radius_mm)
+    (inner, outer) = (points[next - 1], points[next])
+    share = (radius_mm - inner.radius_mm) / (outer.radius_mm - inner.radius_mm)
+    deflection_um = inner.deflection_um + share * (outer.deflection_um - inner.deflection_um)
+    rows.push([
+      radius_mm.to_fixed(places(rim_mm)),
+      deflection_um.to_fixed(places(points[0].deflection_um)),
+    ])
+  }
+
+  unicode.format_table(rows, [:right, :right])
+}
+
+data OutlinePoint { radius_mm: F64, deflection_um: F64 }
+
+// The center, the middle of each ring, and the rim.
+fn outline(trial: Trial, point: OperatingPoint) -> List<OutlinePoint> {
+  var points: List<OutlinePoint> = [
+    OutlinePoint { radius_mm: 0.0, deflection_um: point.shape.center() * 1e6 },
+  ]
+  for i, ring in point.rings {
+    deflection_um = point.shape.deflections[i].value * 1e6
+    points.push(OutlinePoint { radius_mm: ring.radius * 1e3, deflection_um })
+  }
+
+  points.push(OutlinePoint { radius_mm: trial.capsule.foil_radius_mm, deflection_um: 0.0 })
+  points
+}
+
+// This rounds down, so that a near miss doesn't look like a pass.
+fn kept(trial: Trial, pull_in: F64) -> Text { "{rounded_down(trial.kept_percent(pull_in), 2)}%" }
+
+fn figure(value: F64) -> Text { value.to_fixed(places(value)) }
+
+fn figure_below(value: F64) -> Text { rounded_down(value, places(value)) }
+
+fn rounded_down(value: F64, decimals: Int) -> Text {
+  scale = (10.0).powi(decimals)
+  ((value * scale).floor() / scale).to_fixed(decimals)
+}
+
+// The decimal places that show five significant digits.
+fn places(value: F64) -> Int {
+  if value == 0.0 { return 0 }
+  (4.0 - value.abs().log10().floor()).to_int_clamped(0, 100)
+}
+
+expect [0.0, 0.00123456, 12.34567, 1234567.0].map(figure) == ["0", "0.0012346", "12.346", "1234567"]
+expect figure_below(299.999) == "299.99"
