@@ -37,21 +37,32 @@ pub fn shape_at(rings: [Ring], voltage: F64) -> Shape {
   shape
 }
 
-// The shapes from the flat foil to the turning point, and on down the unstable branch until the
+pub data CurvePoint { voltage: F64, center: F64, narrowest_gap: F64, is_stable: Bool }
+
+// The points from the flat foil to the turning point, and on down the unstable branch until the
 // narrowest gap is a quarter of what it was at the turn.
-pub fn curve(rings: [Ring]) -> List<Shape> {
+pub fn curve(rings: [Ring]) -> List<CurvePoint> {
   turn = turning_point(rings)
   last_gap = narrowest_gap(rings, turn) / 4.0
-  var shape = flat(rings), shapes: List<Shape> = [shape]
+  var shape = flat(rings), points: List<CurvePoint> = [curve_point(rings, shape)]
   for _ in 0..max_steps {
     next = step(rings, shape, curve_stride)
-    if shape.is_stable() and not next.is_stable() { shapes.push(turn) }
-    shapes.push(next)
-    if narrowest_gap(rings, next) < last_gap { return shapes }
+    if shape.is_stable() and not next.is_stable() { points.push(curve_point(rings, turn)) }
+    points.push(curve_point(rings, next))
+    if narrowest_gap(rings, next) < last_gap { return points }
     shape = next
   }
 
   fail Unsolved {}
+}
+
+fn curve_point(rings: [Ring], shape: Shape) -> CurvePoint {
+  CurvePoint {
+    voltage: shape.voltage(),
+    center: shape.center(),
+    narrowest_gap: narrowest_gap(rings, shape),
+    is_stable: shape.is_stable(),
+  }
 }
 
 // The least distance from the foil to the backplate's metal.

@@ -40,13 +40,13 @@ test "the shape at a voltage is where a plain solver comes to rest" (sketch: Ske
 }
 
 fn expect_one_turn(rings: [Ring]) {
-  shapes = curve(rings)
-  stable = shapes.count(shape => shape.is_stable())
-  expect 2 < stable < shapes.size
-  expect shapes[..stable].all(shape => shape.is_stable())
-  expect every i in 1..stable { shapes[i - 1].drive < shapes[i].drive }
-  expect shapes[stable - 1].drive == turning_point(rings).drive
-  expect shapes[stable..].all(shape => shape.drive < shapes[stable - 1].drive)
+  points = curve(rings)
+  stable = points.count(point => point.is_stable)
+  expect 2 < stable < points.size
+  expect points[..stable].all(point => point.is_stable)
+  expect every i in 1..stable { points[i - 1].voltage < points[i].voltage }
+  expect points[stable - 1].voltage == turning_point(rings).voltage()
+  expect points[stable..].all(point => point.voltage < points[stable - 1].voltage)
 }
 
 test "the curve rises stably to the turning point, and falls back unstably" (sketch: Sketch) {
@@ -63,6 +63,6 @@ test "the turn is followed where a ridge by the rim pulls in" {
 
 // The floor has to be near enough to pull, so that it lets go as the voltage falls.
 test "the branch is followed where the center moves back" {
-  centers = curve(ridge_by_the_rim(80.0)).map(shape => shape.center())
+  centers = curve(ridge_by_the_rim(80.0)).map(point => point.center)
   expect any i in 1..centers.size { centers[i] < centers[i - 1] }
 }

@@ -19,6 +19,8 @@ data Options {
 
 type Command =
   | solve(design: cli.FileOrDash)  // report pull-in, shape, capacitance and sensitivity
+  | shape(design: cli.FileOrDash)  // print the bowed shape as CSV, ring by ring
+  | curve(design: cli.FileOrDash)  // print deflection against voltage as CSV, through the turn
 
 Options is cli.Cli {
   bias as "--bias VOLTS", gap as "--gap MICRONS", command as "COMMAND"
@@ -33,6 +35,9 @@ table Exit     | code: u8 {
 
 data Answer { text: Text, is_good: Bool }
 
+// There's no shape to print.
+data Collapsed {}
+
 fn read_design(file: cli.FileOrDash, options: Options) -> Design {
   written = design.parse(io.reader_or_stdin(file.path()).read_all())
   Design {
@@ -45,6 +50,8 @@ fn read_design(file: cli.FileOrDash, options: Options) -> Design {
 fn run(options: Options) -> Answer {
   match options.command {
     :solve(file) => solve(read_design(file, options), options.rings)
+    :shape(file) => shape(read_design(file, options), options.rings)
+    :curve(file) => curve(read_design(file, options), options.rings)
   }
 }
 
@@ -52,6 +59,17 @@ fn solve(drawn: Design, ring_count: RingCount) -> Answer {
   trial = drawn.nominal()
   solved = operating.solve(trial.capsule, trial.bias_v, ring_count)
   Answer { text: report.solution(trial, solved), is_good: trial.verdict(solved.pull_in) == :passes }
+}
+
+fn shape(drawn: Design, ring_count: RingCount) -> Answer {
+  trial = drawn.nominal()
+  point = operating.solve(trial.capsule, trial.bias_v, ring_count).point else fail Collapsed {}
+  Answer { text: report.shape_csv(trial, point), is_good: true }
+}
+
+fn curve(drawn: Design, ring_count: RingCount) -> Answer {
+  rings = drawn.nominal().capsule.rings(ring_count)
+  Answer { text: report.curve_csv(branch.curve(rings)), is_good: true }
 }
 
 fn complain(exit: Exit, message: Str) -> u8 {
@@ -64,6 +82,7 @@ fn main() -> u8 {
     return match failure {
       io.Error(e) => complain(:bad_input, "{e}")
       BadDesign(bad) => complain(:bad_input, bad.reason)
+      Collapsed(_) => complain(:design_fails, "the foil snaps against the backplate at this bias")
       Unsolved(_) => complain(:no_answer, "the solver couldn't follow this capsule's solution")
     }
   }

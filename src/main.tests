@@ -97,3 +97,29 @@ test "a reader that goes away ends the tool with 141" with scenarios {
     expect process.wait_for_exit(1m) == 141
   })
 }
+
+test "shape runs from the center to the rim, and prints nothing beyond collapse" with scenarios {
+  with_tool(() => {
+    answer = run_command("shape mic.json")
+    lines = answer.stdout.lines()
+    expect answer.exit_code == 0 and lines.size > 200
+    expect lines[0] == "radius_mm,deflection_um"
+    expect lines[1].starts_with("0,0.4702") and lines.last() == "4.4500000,0"
+    expect run_command("shape mic.json --bias 700") == CommandResult {
+      exit_code: 1,
+      stderr: "pullin: the foil snaps against the backplate at this bias\n",
+    }
+  })
+}
+
+test "curve labels every row after the pull-in voltage as unstable" with scenarios {
+  with_tool(() => {
+    answer = run_command("curve mic.json")
+    lines = answer.stdout.lines()
+    expect lines[..2]
+      == ["voltage_v,center_deflection_um,narrowest_gap_um,branch", "0,0,21.007500,stable"]
+    turn = lines.find_where(line => line.starts_with("621.70")) else panic("the turn is a row")
+    expect lines[1..turn + 1].all(line => line.ends_with(",stable"))
+    expect lines.size > turn + 10 and lines[turn + 1..].all(line => line.ends_with(",unstable"))
+  })
+}

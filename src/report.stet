@@ -52,6 +52,25 @@ fn shape_table(trial: Trial, point: OperatingPoint) -> Text {
   unicode.format_table(rows, [:right, :right])
 }
 
+pub fn shape_csv(trial: Trial, point: OperatingPoint) -> Text {
+  var csv = "radius_mm,deflection_um\n"
+  for row in outline(trial, point) { csv.add("{cell(row.radius_mm)},{cell(row.deflection_um)}\n") }
+  csv
+}
+
+pub fn curve_csv(points: [branch.CurvePoint]) -> Text {
+  var csv = "voltage_v,center_deflection_um,narrowest_gap_um,branch\n"
+  for point in points {
+    numbers = [point.voltage, point.center * 1e6, point.narrowest_gap * 1e6]
+    side = if point.is_stable { "stable" } else { "unstable" }
+    csv.add("{numbers.map(cell).join(",")},{side}\n")
+  }
+
+  csv
+}
+
+fn cell(value: F64) -> Text { value.to_fixed(places(value, digits: 8)) }
+
 data OutlinePoint { radius_mm: F64, deflection_um: F64 }
 
 // The center, the middle of each ring, and the rim.
@@ -80,10 +99,10 @@ fn rounded_down(value: F64, decimals: Int) -> Text {
   ((value * scale).floor() / scale).to_fixed(decimals)
 }
 
-// The decimal places that show five significant digits.
-fn places(value: F64) -> Int {
+// The decimal places that show this many significant digits.
+fn places(value: F64, digits: Int = 5) -> Int {
   if value == 0.0 { return 0 }
-  (4.0 - value.abs().log10().floor()).to_int_clamped(0, 100)
+  (F64(digits - 1) - value.abs().log10().floor()).to_int_clamped(0, 100)
 }
 
 expect [0.0, 0.00123456, 12.34567, 1234567.0].map(figure) == ["0", "0.0012346", "12.346", "1234567"]
