@@ -13,5 +13,10 @@
   "bias_v": 200,
   "margin_percent": 50,
   "stray_capacitance_pf": 1.5,
-  "back_volume_mm3": 130
+  "back_volume_mm3": 130,
+  "tolerances": {
+    "tension_n_per_m": { "minus": 160, "plus": 160 },
+    "gap_um": { "minus": 1, "plus": 0.5 },
+    "bias_v": { "minus": 2, "plus": 2 }
+  }
 }

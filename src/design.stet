@@ -4,6 +4,7 @@ import ./amounts { NonNegative, Positive }
 import ./backplate { Backplate }
 import ./capsule { Capsule }
 import ./margin { Trial }
+import ./tolerances { Tolerances }
 
 pub data Design is Json {
   foil: Foil,
@@ -13,6 +14,7 @@ pub data Design is Json {
   margin_percent: NonNegative,
   stray_capacitance_pf: NonNegative = 0.0,
   back_volume_mm3: Positive? = none,
+  tolerances: Tolerances = Tolerances {},
 }
 
 pub data Foil is Json { radius_mm: Positive, tension_n_per_m: Positive }

@@ -5,6 +5,7 @@ import system
 import ./amounts { Positive }
 import ./branch { Unsolved }
 import ./capsule { RingCount }
+import ./corners
 import ./design { BadDesign, Design }
 import ./operating
 import ./report
@@ -18,9 +19,10 @@ data Options {
 }
 
 type Command =
-  | solve(design: cli.FileOrDash)  // report pull-in, shape, capacitance and sensitivity
-  | shape(design: cli.FileOrDash)  // print the bowed shape as CSV, ring by ring
-  | curve(design: cli.FileOrDash)  // print deflection against voltage as CSV, through the turn
+  | solve(design: cli.FileOrDash)    // report pull-in, shape, capacitance and sensitivity
+  | shape(design: cli.FileOrDash)    // print the bowed shape as CSV, ring by ring
+  | curve(design: cli.FileOrDash)    // print deflection against voltage as CSV, through the turn
+  | corners(design: cli.FileOrDash)  // solve every combination of tolerance extremes
 
 Options is cli.Cli {
   bias as "--bias VOLTS", gap as "--gap MICRONS", command as "COMMAND"
@@ -52,6 +54,7 @@ fn run(options: Options) -> Answer {
     :solve(file) => solve(read_design(file, options), options.rings)
     :shape(file) => shape(read_design(file, options), options.rings)
     :curve(file) => curve(read_design(file, options), options.rings)
+    :corners(file) => list_corners(read_design(file, options), options.rings)
   }
 }
 
@@ -70,6 +73,11 @@ fn shape(drawn: Design, ring_count: RingCount) -> Answer {
 fn curve(drawn: Design, ring_count: RingCount) -> Answer {
   rings = drawn.nominal().capsule.rings(ring_count)
   Answer { text: report.curve_csv(branch.curve(rings)), is_good: true }
+}
+
+fn list_corners(drawn: Design, ring_count: RingCount) -> Answer {
+  solved = corners.solve_all(drawn, ring_count)
+  Answer { text: report.corner_list(drawn, solved), is_good: solved.all(corner => corner.passes()) }
 }
 
 fn complain(exit: Exit, message: Str) -> u8 {

@@ -1,6 +1,8 @@
 // What the commands print.
 import unicode
 import ./branch
+import ./corners { Corner }
+import ./design { Design }
 import ./margin { Trial }
 import ./operating { OperatingPoint, Solution }
 
@@ -50,6 +52,46 @@ fn shape_table(trial: Trial, point: OperatingPoint) -> Text {
   }
 
   unicode.format_table(rows, [:right, :right])
+}
+
+pub fn corner_list(drawn: Design, solved: [Corner]) -> Text {
+  varied = drawn.tolerances.varied()
+  var headings: List<Text> = ["#"], units: List<Text> = [""]
+  for quantity in varied {
+    headings.push(quantity.heading)
+    units.push(quantity.unit)
+  }
+
+  headings.append(["pull-in", "margin", "capacitance", "sensitivity", "verdict"])
+  units.append(["V", "", "pF", "mV/Pa"])
+  alignments = List.filled(units.size, unicode.Align.right)
+  var rows: List<List<Text>> = [headings, units]
+  for i, corner in solved { rows.push(corner_row(drawn, i + 1, corner)) }
+
+  worst = solved.find_min_by(corner => corner.trial.kept_percent(corner.pull_in))
+    else panic("there's always a corner")
+  passing = solved.count(corner => corner.passes())
+  unicode.format_table(rows, alignments)
+    + "\nCorners that keep a margin of {drawn.margin_percent}% at a gap of {drawn.gap_um} µm: "
+    + "{passing} of {solved.size}.\n"
+    + "The worst is number {worst + 1}, with {kept(solved[worst].trial, solved[worst].pull_in)}.\n"
+}
+
+fn corner_row(drawn: Design, number: Int, corner: Corner) -> List<Text> {
+  var row: List<Text> = ["{number}"]
+  for i, quantity in drawn.tolerances.varied() {
+    row.push(drawn.tolerances.offset_text(quantity, corner.extremes[i]))
+  }
+
+  row.append([figure_below(corner.pull_in), kept(corner.trial, corner.pull_in)])
+  if corner.response is some(response) {
+    row.append([figure(response.capacitance * 1e12), figure(response.sensitivity * 1e3)])
+  } else {
+    row.append(["-", "-"])
+  }
+
+  row.push(corner.verdict().label)
+  row
 }
 
 pub fn shape_csv(trial: Trial, point: OperatingPoint) -> Text {

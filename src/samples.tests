@@ -2,6 +2,11 @@
 import ./amounts { NonNegative }
 import ./backplate { Backplate, HoleCircle, ProfilePoint }
 import ./capsule { Capsule }
+import ./design { Design }
+
+const half_inch_json: [u8] = embed "../examples/half-inch.json"
+
+pub fn half_inch() -> Design { design.parse(half_inch_json) }
 
 // The textbook case: a flat, solid backplate as wide as the foil.
 pub fn plain_disc() -> Capsule {

@@ -1,0 +1,108 @@
+// Solves a design at its corners, which are the combinations of its tolerances' extremes.
+import ./amounts { NonNegative, Positive }
+import ./backplate { ProfilePoint }
+import ./capsule { RingCount }
+import ./design { BadDesign, Design }
+import ./extremes { Extreme, combinations }
+import ./margin { Trial, Verdict }
+import ./operating
+import ./tolerances { Quantity }
+
+pub data Corner {
+  extremes: List<Extreme>,  // One for each varied quantity.
+  trial: Trial,
+  pull_in: F64,
+  response: Response?,  // This is none if the foil collapses.
+}
+
+pub data Response { capacitance: F64, sensitivity: F64 }
+
+pub fn Corner.verdict(self) -> Verdict { @trial.verdict(@pull_in) }
+
+pub fn Corner.passes(self) -> Bool { @verdict() == :passes }
+
+pub fn solve_all(drawn: Design, ring_count: RingCount) -> List<Corner> {
+  claim if succeeds {
+    result.map(corner => corner.extremes) == combinations(drawn.tolerances.varied().size)
+  }
+
+  check_drawing(drawn)
+  combinations(drawn.tolerances.varied().size).map(choice => solve(drawn, choice, ring_count))
+}
+
+pub fn solve(drawn: Design, choice: [Extreme], ring_count: RingCount) -> Corner {
+  claim if succeeds { result.extremes == choice }
+  claim if succeeds and result.response is not none { result.trial.bias_v < result.pull_in }
+
+  trial = build(drawn, choice) catch bad {
+    fail BadDesign { reason: "at the tolerances {describe(drawn, choice)}: {bad.reason}" }
+  }
+
+  solved = operating.solve(trial.capsule, trial.bias_v, ring_count)
+  response = solved.point.map(point => Response {
+    capacitance: point.capacitance,
+    sensitivity: point.sensitivity,
+  })
+
+  Corner { extremes: choice, trial, pull_in: solved.pull_in, response }
+}
+
+// Refuses what's wrong with the drawing itself, so that it isn't blamed on a corner. A tolerance
+// with nothing to vary would list each capsule twice.
+pub fn check_drawing(drawn: Design) {
+  plate = drawn.nominal().capsule.backplate
+  varied = drawn.tolerances.varied()
+  if varied.has(:profile_depth_percent) and plate.profile.all(point => point.depth_um == 0.0) {
+    fail BadDesign { reason: "profile_depth_percent has a tolerance, but the profile has no depth" }
+  }
+
+  if varied.has(:hole_diameter_mm) and plate.holes.is_empty() {
+    fail BadDesign { reason: "hole_diameter_mm has a tolerance, but there are no holes" }
+  }
+}
+
+fn build(drawn: Design, choice: [Extreme]) -> Trial {
+  var built = copy drawn
+  for i, quantity in drawn.tolerances.varied() {
+    shift(edit built, quantity, drawn.tolerances.offset(quantity, choice[i])) catch _ {
+      fail BadDesign { reason: "the tolerance on {quantity.name} takes it out of range" }
+    }
+  }
+
+  built.nominal()
+}
+
+fn describe(drawn: Design, choice: [Extreme]) -> Text {
+  varied = drawn.tolerances.varied()
+  parts = List.filled_by(varied.size, i => {
+    "{varied[i].heading} {drawn.tolerances.offset_text(varied[i], choice[i])}"
+  })
+
+  parts.join(", ")
+}
+
+data OutOfRange {}
+
+fn shift(edit built: Design, quantity: Quantity, offset: F64) {
+  match quantity {
+    :foil_radius_mm => add(edit built.foil.radius_mm, offset)
+    :tension_n_per_m => add(edit built.foil.tension_n_per_m, offset)
+    :gap_um => add(edit built.gap_um, offset)
+    :backplate_radius_mm => add(edit built.backplate.radius_mm, offset)
+    :profile_depth_percent =>
+      built.backplate.profile = built.backplate.profile.map(point => deepened(point, offset))
+    :hole_diameter_mm => for edit holes in built.backplate.holes {
+      add(edit holes.diameter_mm, offset)
+    }
+    :bias_v => add(edit built.bias_v, offset)
+  }
+}
+
+fn add(edit value: Positive, offset: F64) {
+  value = Positive.of(value + offset) else fail OutOfRange {}
+}
+
+fn deepened(point: ProfilePoint, percent: F64) -> ProfilePoint {
+  depth_um = NonNegative.of(point.depth_um * (1.0 + percent / 100.0)) else fail OutOfRange {}
+  ProfilePoint { ..point, depth_um }
+}

@@ -1,0 +1,84 @@
+import ./samples { half_inch }
+import ./tolerances { Tolerance, Tolerances }
+
+fn range(minus: NonNegative, plus: NonNegative) -> Tolerance { Tolerance { minus, plus } }
+
+const all_seven = Tolerances {
+  foil_radius_mm: range(0.01, 0.02),
+  tension_n_per_m: range(100.0, 200.0),
+  gap_um: range(1.0, 2.0),
+  backplate_radius_mm: range(0.03, 0.04),
+  profile_depth_percent: range(50.0, 25.0),
+  hole_diameter_mm: range(0.0, 0.05),
+  bias_v: range(3.0, 4.0),
+}
+
+fn Corner.dimensions(self) -> List<F64> {
+  built = @trial.capsule
+  plate = built.backplate
+  [
+    built.foil_radius_mm,
+    built.tension_n_per_m,
+    built.gap_um,
+    plate.radius_mm,
+    plate.profile[0].depth_um,
+    plate.holes[0].diameter_mm,
+    @trial.bias_v,
+  ]
+}
+
+test "each capsule that the extremes allow is solved exactly once" {
+  ends = [
+    [4.44, 4.47],
+    [3060.0, 3360.0],
+    [20.0, 23.0],
+    [3.57, 3.64],
+    [1.0, 2.5],
+    [1.0, 1.05],
+    [197.0, 204.0],
+  ]
+  solved = solve_all(Design { ..half_inch(), tolerances: all_seven }, 10)
+  built = solved.map(corner => corner.dimensions().map(value => value.round_to(9)))
+  expect built.size == 128
+  for bits in 0..128 {
+    wanted = List.filled_by(7, i => ends[i][(bits >> i) & 1])
+    expect built.count(dimensions => dimensions == wanted) == 1
+  }
+}
+
+test "a tolerance of zero adds no corners, and with none the nominal capsule is the one corner" {
+  drawn = Design {
+    ..half_inch(),
+    tolerances: each(Tolerances {}, Tolerances { gap_um: range(0.0, 0.0) }),
+  }
+
+  expect solve_all(drawn, 10).map(corner => corner.trial) == [drawn.nominal()]
+}
+
+test "a corner that can't be built is refused, and not skipped" {
+  expect solve_all(
+    Design { ..half_inch(), tolerances: Tolerances { gap_um: range(21.0, 0.0) } },
+    10,
+  ) fails BadDesign {
+    reason: "at the tolerances gap -21: the tolerance on gap_um takes it out of range",
+  }
+
+  // Either of these would fit by itself.
+  both = Tolerances { foil_radius_mm: range(0.5, 0.0), backplate_radius_mm: range(0.0, 0.5) }
+  expect solve_all(Design { ..half_inch(), tolerances: both }, 10) fails BadDesign {
+    reason: "at the tolerances foil -0.5, plate +0.5: the backplate is wider than the foil",
+  }
+}
+
+test "a tolerance on something that the backplate lacks is refused" {
+  var drawn = Design { ..half_inch(), tolerances: all_seven }
+  drawn.backplate.holes = []
+  expect solve_all(drawn, 10) fails BadDesign {
+    reason: "hole_diameter_mm has a tolerance, but there are no holes",
+  }
+
+  drawn.backplate.profile = []
+  expect solve_all(drawn, 10) fails BadDesign {
+    reason: "profile_depth_percent has a tolerance, but the profile has no depth",
+  }
+}

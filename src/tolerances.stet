@@ -1,0 +1,60 @@
+// Production tolerances, as the designer's file gives them.
+import json { Json }
+import ./amounts { NonNegative }
+import ./extremes { Extreme }
+
+pub data Tolerance is Json { minus: NonNegative, plus: NonNegative }
+
+pub data Tolerances is Json {
+  foil_radius_mm: Tolerance? = none,
+  tension_n_per_m: Tolerance? = none,
+  gap_um: Tolerance? = none,
+  backplate_radius_mm: Tolerance? = none,
+  profile_depth_percent: Tolerance? = none,
+  hole_diameter_mm: Tolerance? = none,
+  bias_v: Tolerance? = none,
+}
+
+pub table Quantity      | heading: Str | unit: Str {
+  foil_radius_mm        | "foil"       | "mm"
+  tension_n_per_m       | "tension"    | "N/m"
+  gap_um                | "gap"        | "µm"
+  backplate_radius_mm   | "plate"      | "mm"
+  profile_depth_percent | "depth"      | "%"
+  hole_diameter_mm      | "holes"      | "mm"
+  bias_v                | "bias"       | "V"
+}
+
+// How far a quantity is from nominal at one of its extremes.
+pub fn Tolerances.offset(self, quantity: Quantity, extreme: Extreme) -> F64 {
+  given = match quantity {
+    :foil_radius_mm => @foil_radius_mm
+    :tension_n_per_m => @tension_n_per_m
+    :gap_um => @gap_um
+    :backplate_radius_mm => @backplate_radius_mm
+    :profile_depth_percent => @profile_depth_percent
+    :hole_diameter_mm => @hole_diameter_mm
+    :bias_v => @bias_v
+  }
+
+  tolerance = given else return 0.0
+  match extreme {
+    :low => -tolerance.minus
+    :high => tolerance.plus
+  }
+}
+
+// The quantities that have two extremes. Any other would only list each capsule twice.
+pub fn Tolerances.varied(self) -> List<Quantity> {
+  claim every quantity: Quantity {
+    result.has(quantity) == (@offset(quantity, :low) != @offset(quantity, :high))
+  }
+
+  Quantity.all.filter(quantity => @offset(quantity, :low) != @offset(quantity, :high))
+}
+
+// An offset as it's written on a drawing, such as +0.5.
+pub fn Tolerances.offset_text(self, quantity: Quantity, extreme: Extreme) -> Text {
+  sign = if extreme == :low { "-" } else { "+" }
+  "{sign}{@offset(quantity, extreme).abs()}"
+}
