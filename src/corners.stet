@@ -89,6 +89,7 @@ fn shift(edit built: Design, quantity: Quantity, offset: F64) {
     :tension_n_per_m => add(edit built.foil.tension_n_per_m, offset)
     :gap_um => add(edit built.gap_um, offset)
     :backplate_radius_mm => add(edit built.backplate.radius_mm, offset)
+    // allow(slow-guard): checking the profile's order is nothing beside solving the corner.
     :profile_depth_percent =>
       built.backplate.profile = built.backplate.profile.map(point => deepened(point, offset))
     :hole_diameter_mm => for edit holes in built.backplate.holes {

@@ -7,6 +7,7 @@ import ./branch { Unsolved }
 import ./capsule { RingCount }
 import ./corners
 import ./design { BadDesign, Design }
+import ./gap_search
 import ./operating
 import ./report
 
@@ -23,6 +24,7 @@ type Command =
   | shape(design: cli.FileOrDash)    // print the bowed shape as CSV, ring by ring
   | curve(design: cli.FileOrDash)    // print deflection against voltage as CSV, through the turn
   | corners(design: cli.FileOrDash)  // solve every combination of tolerance extremes
+  | gap(design: cli.FileOrDash)      // find the smallest gap at which all of those pass
 
 Options is cli.Cli {
   bias as "--bias VOLTS", gap as "--gap MICRONS", command as "COMMAND"
@@ -55,6 +57,7 @@ fn run(options: Options) -> Answer {
     :shape(file) => shape(read_design(file, options), options.rings)
     :curve(file) => curve(read_design(file, options), options.rings)
     :corners(file) => list_corners(read_design(file, options), options.rings)
+    :gap(file) => recommend_gap(read_design(file, options), options.rings)
   }
 }
 
@@ -78,6 +81,16 @@ fn curve(drawn: Design, ring_count: RingCount) -> Answer {
 fn list_corners(drawn: Design, ring_count: RingCount) -> Answer {
   solved = corners.solve_all(drawn, ring_count)
   Answer { text: report.corner_list(drawn, solved), is_good: solved.all(corner => corner.passes()) }
+}
+
+fn recommend_gap(drawn: Design, ring_count: RingCount) -> Answer {
+  gap = gap_search.smallest(drawn, ring_count)
+    else return Answer { text: report.no_gap(drawn), is_good: false }
+  chosen = gap_search.with_gap(drawn, gap)
+  Answer {
+    text: report.recommendation(chosen, corners.solve_all(chosen, ring_count)),
+    is_good: true,
+  }
 }
 
 fn complain(exit: Exit, message: Str) -> u8 {

@@ -153,3 +153,41 @@ test "corners exits with 0 only if all of them pass" with scenarios {
     expect one_short.exit_code == 1 and one_short.stdout.contains("7 of 8")
   })
 }
+
+test "gap shows the corners at the gap that it recommends" with scenarios {
+  stdout = """
+    #  tension   gap  bias  pull-in  margin  capacitance  sensitivity  verdict
+           N/m    µm     V        V                   pF        mV/Pa
+    1     -160    -1    -2   303.04  53.05%       25.052       15.136  passes
+    2     +160    -1    -2   318.80  61.01%       24.862       13.590  passes
+    3     -160  +0.5    -2   352.93  78.25%       22.109       13.179  passes
+    4     +160  +0.5    -2   371.28  87.51%       21.999       11.880  passes
+    5     -160    -1    +2   303.04  50.02%       25.135       15.521  passes
+    6     +160    -1    +2   318.80  57.82%       24.934       13.926  passes
+    7     -160  +0.5    +2   352.93  74.72%       22.157       13.490  passes
+    8     +160  +0.5    +2   371.28  83.80%       22.041       12.155  passes
+
+    Corners that keep a margin of 50% at a gap of 13.76 µm: 8 of 8.
+    The worst is number 5, with 50.02%.
+
+    Recommended gap: 13.76 µm
+
+    """
+  with_tool(() => {
+    expect run_command("gap mic.json") == CommandResult { stdout }
+  })
+}
+
+test "the recommended gap passes as it's printed, and the next one down doesn't" with scenarios {
+  with_tool(() => {
+    expect run_command("corners mic.json --gap 13.76").exit_code == 0
+    expect run_command("corners mic.json --gap 13.75").exit_code == 1
+  })
+}
+
+test "gap recommends nothing if nothing passes" with scenarios {
+  stdout = "No gap up to the foil's radius keeps a margin of 1000000% at every corner.\n"
+  with_tool(() => {
+    expect run_edited("gap", "50", "1000000") == CommandResult { exit_code: 1, stdout }
+  })
+}

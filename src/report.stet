@@ -54,6 +54,14 @@ fn shape_table(trial: Trial, point: OperatingPoint) -> Text {
   unicode.format_table(rows, [:right, :right])
 }
 
+pub fn recommendation(chosen: Design, solved: [Corner]) -> Text {
+  "{corner_list(chosen, solved)}\nRecommended gap: {chosen.gap_um.to_fixed(2)} µm\n"
+}
+
+pub fn no_gap(drawn: Design) -> Text {
+  "No gap up to the foil's radius keeps a margin of {drawn.margin_percent}% at every corner.\n"
+}
+
 pub fn corner_list(drawn: Design, solved: [Corner]) -> Text {
   varied = drawn.tolerances.varied()
   var headings: List<Text> = ["#"], units: List<Text> = [""]

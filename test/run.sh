@@ -31,5 +31,7 @@ check 1 'mV/Pa' solve disc.json --rings 100000 --bias 459.52
 check 1 'no operating point' solve disc.json --rings 100000 --bias 459.53
 check 0 '^4.5000000,0$' shape disc.json --rings 100000
 check 0 '^459.52.*,stable$' curve disc.json --rings 100000
+check 0 'Recommended gap: 13.33 ' gap disc.json --rings 100000
+check 0 '1 of 1' corners disc.json --rings 100000
 check 2 'no such file or folder' solve missing.json
 check 0 usage --help

@@ -1,0 +1,62 @@
+// Finds the smallest gap at which every corner keeps its margin.
+import ./amounts { Positive }
+import ./capsule { RingCount }
+import ./corners
+import ./design { Design }
+import ./extremes { Extreme, combinations }
+
+// The search counts hundredths of a micron, so the gap that's printed is exactly the one that
+// passed.
+pub type Hundredths = Int where 1 <= it <= 100_000_000
+
+pub fn with_gap(drawn: Design, gap: Hundredths) -> Design {
+  Design { ..drawn, gap_um: F64(gap) / 100.0 }
+}
+
+// Returns none if even a gap as wide as the foil's radius won't do.
+pub fn smallest(drawn: Design, ring_count: RingCount) -> Hundredths? {
+  claim if succeeds and result is some(gap) {
+    every choice: List<Extreme> {
+      if choice.size == drawn.tolerances.varied().size {
+        corners.solve(with_gap(drawn, gap), choice, ring_count).passes()
+      }
+    }
+  }
+
+  claim if succeeds and result is some(gap) and gap > 1 { not all_pass(drawn, gap - 1, ring_count) }
+  claim if succeeds {
+    (result is none) == not all_pass(drawn, widest(drawn), ring_count)
+  }
+
+  corners.check_drawing(drawn)
+  var too_small = 0, enough: Hundredths = widest(drawn)
+  if not all_pass(drawn, enough, ring_count) { return none }
+
+  // A wider gap weakens the pull on every ring, so it can only raise the pull-in voltage.
+  while enough - too_small > 1 {
+    invariant 0 <= too_small < enough
+    invariant all_pass(drawn, enough, ring_count)
+    invariant too_small == 0 or not all_pass(drawn, too_small, ring_count)
+
+    middle = (too_small + enough) / 2
+    if all_pass(drawn, middle, ring_count) { enough = middle } else { too_small = middle }
+  }
+
+  enough
+}
+
+// The foil's radius, or the nearest gap to it that a design can have.
+fn widest(drawn: Design) -> Hundredths {
+  (drawn.foil.radius_mm * 1e5).to_int_clamped(1, 100_000_000)
+}
+
+fn all_pass(drawn: Design, gap: Hundredths, ring_count: RingCount) -> Bool {
+  candidate = with_gap(drawn, gap)
+  is_closed = Positive.of(candidate.gap_um + drawn.tolerances.offset(:gap_um, :low)) is none
+  if is_closed { return false }
+  for choice in combinations(drawn.tolerances.varied().size) {
+    if not corners.solve(candidate, choice, ring_count).passes() { return false }
+  }
+
+  true
+}

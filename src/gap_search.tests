@@ -1,0 +1,54 @@
+import ./backplate { Backplate }
+import ./design { Foil }
+import ./plain_model { Grid }
+import ./samples { Sketch, half_inch }
+import ./tolerances { Tolerance, Tolerances }
+
+const loose = Tolerances {
+  tension_n_per_m: Tolerance { minus: 300.0, plus: 100.0 },
+  gap_um: Tolerance { minus: 1.0, plus: 2.0 },
+  bias_v: Tolerance { minus: 0.0, plus: 8.0 },
+}
+
+fn at_200_volts(tension_n_per_m: Positive, backplate: Backplate) -> Design {
+  foil = Foil { radius_mm: 4.5, tension_n_per_m }
+  Design { foil, gap_um: 20.0, backplate, bias_v: 200.0, margin_percent: 25.0, tolerances: loose }
+}
+
+test "a plain disc gets the closed form's gap, rounded up" {
+  // The weakest foil, of 2700 N/m, has to hold 260 V with a gap that's 1 µm short.
+  needed = (8.8594e-12 * (260.0 * 4.5e-3).powi(2) / (2.0 * 2700.0 * 0.78923)).cbrt() + 1e-6
+  expect smallest(at_200_volts(3000.0, Backplate { radius_mm: 4.5 }), 200)
+    == (needed * 1e8).ceil().to_int()
+}
+
+test "in the plain solver, the weakest capsule holds its margin at the recommended gap" (
+  sketch: Sketch,
+) {
+  var weakest = sketch.capsule()
+  gap = smallest(at_200_volts(weakest.tension_n_per_m, weakest.backplate), 60)
+    else panic("200 V is modest")
+  weakest.tension_n_per_m -= 300.0
+  weakest.gap_um = F64(gap) / 100.0 - 1.0
+  expect Grid(weakest).relax(0.998 * 260.0) is not none
+}
+
+test "no smaller gap passes, and every larger one does" (sketch: Sketch, other: u16) {
+  built = sketch.capsule()
+  drawn = at_200_volts(built.tension_n_per_m, built.backplate)
+  gap = smallest(drawn, 10) else panic("200 V is modest")
+  for tried in [1 + Int(other) % (2 * gap), gap - 3, gap - 2, gap - 1, gap, gap + 1, gap + 2] {
+    expect all_pass(drawn, tried, 10) == (tried >= gap)
+  }
+}
+
+test "the gap stays open at its low extreme, however weak the bias" {
+  expect smallest(
+    Design { ..half_inch(), bias_v: 0.000001, tolerances: Tolerances { ..loose, bias_v: none } },
+    10,
+  ) == 101
+}
+
+test "there's no gap for a margin that can't be kept" {
+  expect smallest(Design { ..half_inch(), bias_v: 1e6, margin_percent: 1000.0 }, 10) is none
+}
