@@ -1,5 +1,5 @@
 // One microphone capsule, as built, and its division into rings.
-import math { tau }
+import math { pi, tau }
 import ./amounts { NonNegative, Positive }
 import ./backplate { Backplate }
 
@@ -17,6 +17,21 @@ pub fn Capsule.flaw(self) -> Text? {
   if @backplate.radius_mm > @foil_radius_mm { return "the backplate is wider than the foil" }
   @backplate.flaw()
 }
+
+// Roughly the share by which the solved pull-in voltage is too high, for leaving out the field that
+// spreads past the metal's edges. That pulls as if the metal reached 2/π of the gap further.
+pub fn Capsule.fringing_error(self) -> F64 {
+  plate_mm = @backplate.radius_mm
+  var pulling = pi * min(plate_mm + @fringe_mm(plate_mm), @foil_radius_mm).powi(2)
+  for holes in @backplate.holes {
+    unreached_mm = max(holes.diameter_mm / 2.0 - @fringe_mm(holes.circle_radius_mm), 0.0)
+    pulling -= F64(holes.count) * pi * unreached_mm.powi(2)
+  }
+
+  (pulling / @backplate.metal_area_mm2(0.0, plate_mm)).sqrt() - 1.0
+}
+
+fn Capsule.fringe_mm(self, radius_mm: F64) -> F64 { 2.0 / pi * @gap_um_at(radius_mm) * 1e-3 }
 
 // One ring of the foil, in SI units. Its load acts at its middle radius.
 pub data Ring {

@@ -1,4 +1,4 @@
-import math { pi }
+import ./backplate { HoleCircle }
 import ./samples { Sketch, plain_disc, profiled }
 
 test "the rings cover the foil, and their electrodes cover the metal" (sketch: Sketch) {
@@ -24,4 +24,14 @@ test "a backplate can be as wide as the foil, and no wider" {
   expect plain_disc().flaw() is none
   expect Capsule { ..plain_disc(), foil_radius_mm: 4.49 }.flaw()
     == "the backplate is wider than the foil"
+}
+
+test "fringing is nothing for a plain disc, and fills in holes that are narrower than the gap" {
+  var capsule = plain_disc()
+  expect capsule.fringing_error().is_near(0.0, 1e-15)
+
+  // These take a hundredth of the plate.
+  capsule.gap_um = 200.0
+  capsule.backplate.holes = [HoleCircle { circle_radius_mm: 3.0, count: 81, diameter_mm: 0.1 }]
+  expect capsule.fringing_error().is_near((1.0 / 0.99).sqrt() - 1.0, 1e-12)
 }

@@ -191,3 +191,15 @@ test "gap recommends nothing if nothing passes" with scenarios {
     expect run_edited("gap", "50", "1000000") == CommandResult { exit_code: 1, stdout }
   })
 }
+
+test "a gap that's wide beside the holes gets a caution" with scenarios {
+  with_tool(() => {
+    for command in [
+      "solve mic.json --gap 150",
+      "corners mic.json --gap 150",
+      "gap mic.json --bias 7000",
+    ] {
+      expect run_command(command).stdout.contains("pull-in voltage roughly 5% too high")
+    }
+  })
+}

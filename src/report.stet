@@ -1,10 +1,13 @@
 // What the commands print.
 import unicode
 import ./branch
+import ./capsule { Capsule }
 import ./corners { Corner }
 import ./design { Design }
 import ./margin { Trial }
 import ./operating { OperatingPoint, Solution }
+
+const fringing_worth_a_caution = 0.02
 
 pub fn solution(trial: Trial, solved: Solution) -> Text {
   margin = "{kept(trial, solved.pull_in)} ({trial.margin_percent}% required)"
@@ -20,7 +23,7 @@ pub fn solution(trial: Trial, solved: Solution) -> Text {
       + "\nThe foil snaps against the backplate at this bias, so there's no operating point.\n"
 
   rows.append(point_rows(point))
-  "{unicode.format_table(rows, [])}\n{shape_table(trial, point)}"
+  "{unicode.format_table(rows, [])}\n{shape_table(trial, point)}{caution(trial.capsule)}"
 }
 
 fn point_rows(point: OperatingPoint) -> List<List<Text>> {
@@ -83,6 +86,7 @@ pub fn corner_list(drawn: Design, solved: [Corner]) -> Text {
     + "\nCorners that keep a margin of {drawn.margin_percent}% at a gap of {drawn.gap_um} µm: "
     + "{passing} of {solved.size}.\n"
     + "The worst is number {worst + 1}, with {kept(solved[worst].trial, solved[worst].pull_in)}.\n"
+    + caution(solved[worst].trial.capsule)
 }
 
 fn corner_row(drawn: Design, number: Int, corner: Corner) -> List<Text> {
@@ -100,6 +104,13 @@ fn corner_row(drawn: Design, number: Int, corner: Corner) -> List<Text> {
 
   row.push(corner.verdict().label)
   row
+}
+
+fn caution(built: Capsule) -> Text {
+  error = built.fringing_error()
+  if error < fringing_worth_a_caution { return "" }
+  "\nCaution: the field at the edges of the holes and the backplate is left out.\n"
+    + "Here that may put the pull-in voltage roughly {(100.0 * error).to_fixed(0)}% too high.\n"
 }
 
 pub fn shape_csv(trial: Trial, point: OperatingPoint) -> Text {
