@@ -66,3 +66,14 @@ test "the branch is followed where the center moves back" {
   centers = curve(ridge_by_the_rim(80.0)).map(point => point.center)
   expect any i in 1..centers.size { centers[i] < centers[i - 1] }
 }
+
+test "the turn is followed on a knife edge, a needle, and a wall as steep as can be written" {
+  expect_one_turn(profiled([(2.0, 1e3), (2.001, 0.0), (2.002, 1e3)]).rings(50))
+  expect_one_turn(profiled([(0.0, 0.0), (0.01, 1e6)]).rings(50))
+  expect_one_turn(profiled([(2.0, 100.0), ((2.0).nextafter(3.0), 0.0)]).rings(50))
+}
+
+test "a foil with nothing to pull it is unsolved, and gets no pull-in voltage" {
+  rings = plain_disc().rings(10).map(ring => Ring { ..ring, electrode: none })
+  expect turning_point(rings) fails Unsolved {}
+}
