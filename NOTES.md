@@ -3,7 +3,7 @@
 ## Open questions
 - **What is the voltage margin measured against?** Taken as the bias: a margin of 25% at 200 V asks for a pull-in voltage of at least 250 V.
 - **Which sensitivity is meant?** Taken as the open-circuit pressure sensitivity at constant charge, above the vent's cutoff and below resonance.
-- **Does the field at the edges of holes matter?** It's left out, as the spec only balances tension against attraction ring by ring. That puts the pull-in voltage a little too high.
+- **Does the field at the edges of holes matter?** It's left out, as the spec only balances tension against attraction ring by ring. That puts the pull-in voltage a little too high, so a report carries a caution where the estimate reaches 2%. The caution changes no verdict.
 
 ## Rules that must always hold
 1. I'm only ever offered an operating point on the stable branch.
@@ -12,3 +12,16 @@
 4. A gap is recommended only if every combination keeps my voltage margin.
 5. No smaller gap than the recommended one would have done.
 6. The figures are those of the capsule that I described. If it can't be built or solved, I'm told so, and get no figures.
+
+## Other rules
+- Gaps are recommended in steps of 0.01 µm, up to the foil's radius. The design's own gap plays no part, and the gap's tolerance keeps its size in microns.
+- A bias within a billionth of the pull-in voltage counts as collapse, even if the margin is 0.
+- A corner's margin is measured against that corner's own bias.
+- Reports round pull-in voltages and margins down.
+- A tolerance of zero adds no corners. With no tolerances, the nominal capsule is the one corner.
+- All holes grow or shrink together, and all of the profile's depths scale together. A tolerance on holes or depths that aren't there is refused.
+- Holes may not touch each other or the backplate's edge. If any corner can't be built, `corners` and `gap` refuse the design.
+- A profile may reach past the backplate's radius, which cuts it off.
+- An unknown name in the design is refused.
+- Sizes, tension and bias run from 0.000001 to 1,000,000 in their units, which keeps the arithmetic in range. `--rings` runs from 10 to 100,000.
+- `curve` includes the unstable branch, labeled as such, until the narrowest gap is a quarter of what it was at the turn.
