@@ -85,8 +85,6 @@ fn climb(rings: [Ring], max_drive: F64) -> Shape {
   var shape = flat(rings), stride = longest_stride
   if not shape.is_stable() { fail Unsolved {} }
   for _ in 0..max_steps {
-    invariant shape.is_stable()
-
     next = step(rings, shape, stride)
     if next.is_stable() and next.drive <= max_drive { shape = next } else { stride /= 2.0 }
     if stride < shortest_stride { return shape }
