@@ -45,8 +45,10 @@ pub fn curve(rings: [Ring]) -> List<CurvePoint> {
   turn = turning_point(rings)
   last_gap = narrowest_gap(rings, turn) / 4.0
   var shape = flat(rings), points: List<CurvePoint> = [curve_point(rings, shape)]
-  for _ in 0..max_steps {
-    next = step(rings, shape, curve_stride)
+  for taken in 0..max_steps {
+    // Deflection starts as the voltage squared, so strides that grow keep the voltages evenly
+    // spaced.
+    next = step(rings, shape, curve_stride * min(F64(2 * taken + 1) / 50.0, 1.0))
     if shape.is_stable() and not next.is_stable() { points.push(curve_point(rings, turn)) }
     points.push(curve_point(rings, next))
     if narrowest_gap(rings, next) < last_gap { return points }

@@ -77,3 +77,8 @@ test "a foil with nothing to pull it is unsolved, and gets no pull-in voltage" {
   rings = plain_disc().rings(10).map(ring => Ring { ..ring, electrode: none })
   expect turning_point(rings) fails Unsolved {}
 }
+
+test "the curve has no long jump in voltage, even at its start" {
+  voltages = curve(plain_disc().rings(50)).map(point => point.voltage)
+  expect every i in 1..voltages.size { (voltages[i] - voltages[i - 1]).abs() < 25.0 }
+}
