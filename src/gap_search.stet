@@ -60,3 +60,14 @@ fn all_pass(drawn: Design, gap: Hundredths, ring_count: RingCount) -> Bool {
 
   true
 }
+
+// A gap is only turned down if its tolerance would close it, or a corner fails.
+pub proof fn turned_down_for_cause(drawn: Design, gap: Hundredths, ring_count: RingCount) {
+  claim if all_pass(drawn, gap, ring_count) succeeds and not all_pass(drawn, gap, ring_count) {
+    Positive.of(with_gap(drawn, gap).gap_um + drawn.tolerances.offset(:gap_um, :low)) is none
+      or any choice in combinations(drawn.tolerances.varied().size) {
+        corners.solve(with_gap(drawn, gap), choice, ring_count) succeeds
+          and not corners.solve(with_gap(drawn, gap), choice, ring_count).passes()
+      }
+  }
+}
