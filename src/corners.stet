@@ -32,9 +32,10 @@ pub fn solve_all(drawn: Design, ring_count: RingCount) -> List<Corner> {
 
 pub fn solve(drawn: Design, choice: [Extreme], ring_count: RingCount) -> Corner {
   claim if succeeds { result.extremes == choice }
+  claim if succeeds { identical(result.trial, redrawn(drawn, choice).nominal()) }
   claim if succeeds and result.response is not none { result.trial.bias_v < result.pull_in }
 
-  trial = build(drawn, choice) catch bad {
+  trial = redrawn(drawn, choice).nominal() catch bad {
     fail BadDesign { reason: "at the tolerances {describe(drawn, choice)}: {bad.reason}" }
   }
 
@@ -61,15 +62,78 @@ pub fn check_drawing(drawn: Design) {
   }
 }
 
-fn build(drawn: Design, choice: [Extreme]) -> Trial {
+// The design with a corner's dimensions in place of the nominal ones.
+fn redrawn(drawn: Design, choice: [Extreme]) -> Design {
+  // Each varied quantity is at its chosen extreme, and everything else is as drawn.
+  claim if succeeds {
+    every i, quantity in drawn.tolerances.varied() {
+      is_moved(result, drawn, quantity, drawn.tolerances.offset(quantity, choice[i]))
+    }
+  }
+
+  claim if succeeds {
+    every quantity: Quantity {
+      drawn.tolerances.varied().has(quantity) or is_kept(result, drawn, quantity)
+    }
+  }
+
+  claim if succeeds { keeps_untoleranced(result, drawn) }
+
+  varied = drawn.tolerances.varied()
   var built = copy drawn
-  for i, quantity in drawn.tolerances.varied() {
+  for i, quantity in varied {
+    invariant keeps_untoleranced(built, drawn)
+    invariant every j in 0..i {
+      is_moved(built, drawn, varied[j], drawn.tolerances.offset(varied[j], choice[j]))
+    }
+
+    invariant every other: Quantity { varied[..i].has(other) or is_kept(built, drawn, other) }
+
     shift(edit built, quantity, drawn.tolerances.offset(quantity, choice[i])) catch _ {
       fail BadDesign { reason: "the tolerance on {quantity.name} takes it out of range" }
     }
   }
 
-  built.nominal()
+  built
+}
+
+// Every number in a design that a quantity's tolerance applies to.
+spec fn values(of: Design, quantity: Quantity) -> [F64] {
+  match quantity {
+    :foil_radius_mm => [of.foil.radius_mm]
+    :tension_n_per_m => [of.foil.tension_n_per_m]
+    :gap_um => [of.gap_um]
+    :backplate_radius_mm => [of.backplate.radius_mm]
+    :profile_depth_percent => of.backplate.profile.map(point => point.depth_um)
+    :hole_diameter_mm => of.backplate.holes.map(holes => holes.diameter_mm)
+    :bias_v => [of.bias_v]
+  }
+}
+
+spec fn is_kept(built: Design, drawn: Design, quantity: Quantity) -> Bool {
+  identical(values(built, quantity), values(drawn, quantity))
+}
+
+spec fn is_moved(built: Design, drawn: Design, quantity: Quantity, offset: F64) -> Bool {
+  moved = values(drawn, quantity).map(value => {
+    if quantity == :profile_depth_percent { value * (1.0 + offset / 100.0) } else { value + offset }
+  })
+
+  identical(values(built, quantity), moved)
+}
+
+spec fn keeps_untoleranced(built: Design, drawn: Design) -> Bool {
+  identical(built.margin_percent, drawn.margin_percent)
+    and identical(built.stray_capacitance_pf, drawn.stray_capacitance_pf)
+    and identical(built.back_volume_mm3, drawn.back_volume_mm3)
+    and identical(profile_radii(built), profile_radii(drawn))
+    and identical(hole_positions(built), hole_positions(drawn))
+}
+
+spec fn profile_radii(of: Design) -> [F64] { of.backplate.profile.map(point => point.radius_mm) }
+
+spec fn hole_positions(of: Design) -> [(F64, Int, F64)] {
+  of.backplate.holes.map(holes => (holes.circle_radius_mm, holes.count, holes.first_hole_deg))
 }
 
 fn describe(drawn: Design, choice: [Extreme]) -> Text {
@@ -84,6 +148,13 @@ fn describe(drawn: Design, choice: [Extreme]) -> Text {
 data OutOfRange {}
 
 fn shift(edit built: Design, quantity: Quantity, offset: F64) {
+  claim if succeeds { is_moved(built, old built, quantity, offset) }
+  claim if succeeds {
+    every other: Quantity { other == quantity or is_kept(built, old built, other) }
+  }
+
+  claim if succeeds { keeps_untoleranced(built, old built) }
+
   match quantity {
     :foil_radius_mm => add(edit built.foil.radius_mm, offset)
     :tension_n_per_m => add(edit built.foil.tension_n_per_m, offset)

@@ -1,3 +1,4 @@
+import ./backplate { HoleCircle }
 import ./samples { half_inch }
 import ./tolerances { Tolerance, Tolerances }
 
@@ -44,6 +45,47 @@ test "each capsule that the extremes allow is solved exactly once" {
     wanted = List.filled_by(7, i => ends[i][(bits >> i) & 1])
     expect built.count(dimensions => dimensions == wanted) == 1
   }
+}
+
+test "every circle of holes and every depth is at its extreme, and nothing else moves" {
+  var drawn = Design {
+    ..half_inch(),
+    tolerances: Tolerances {
+      profile_depth_percent: range(50.0, 25.0),
+      hole_diameter_mm: range(0.125, 0.25),
+    },
+  }
+
+  drawn.backplate.profile = with_depths([2.0, 8.0, 4.0])
+  drawn.backplate.holes = with_diameters([0.75, 1.0, 0.25])
+  var wanted = List<Trial>()
+  for diameters in [[0.625, 0.875, 0.125], [1.0, 1.25, 0.5]] {
+    for depths in [[1.0, 4.0, 2.0], [2.5, 10.0, 5.0]] {
+      var trial = drawn.nominal()
+      trial.capsule.backplate.profile = with_depths(depths)
+      trial.capsule.backplate.holes = with_diameters(diameters)
+      wanted.push(trial)
+    }
+  }
+
+  expect solve_all(drawn, 10).map(corner => corner.trial) == wanted
+}
+
+fn with_depths(depths: [F64; 3]) -> List<ProfilePoint> {
+  List.filled_by(3, i => ProfilePoint { radius_mm: 1.5 * F64(i), depth_um: depths[i] })
+}
+
+fn with_diameters(diameters: [F64; 3]) -> List<HoleCircle> {
+  [
+    HoleCircle { circle_radius_mm: 0.0, count: 1, diameter_mm: diameters[0] },
+    HoleCircle { circle_radius_mm: 2.0, count: 6, diameter_mm: diameters[1] },
+    HoleCircle {
+      circle_radius_mm: 3.0,
+      count: 12,
+      diameter_mm: diameters[2],
+      first_hole_deg: 15.0,
+    },
+  ]
 }
 
 test "a tolerance of zero adds no corners, and with none the nominal capsule is the one corner" {

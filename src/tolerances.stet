@@ -50,6 +50,10 @@ pub fn Tolerances.varied(self) -> List<Quantity> {
     result.has(quantity) == (@offset(quantity, :low) != @offset(quantity, :high))
   }
 
+  claim every i in 0..result.size {
+    every j in 0..i { result[i] != result[j] }
+  }
+
   Quantity.all.filter(quantity => @offset(quantity, :low) != @offset(quantity, :high))
 }
 
