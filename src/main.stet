@@ -52,6 +52,9 @@ fn read_design(file: cli.FileOrDash, options: Options) -> Design {
 }
 
 fn run(options: Options) -> Answer {
+  // Whatever the command, no foil is divided by any count but the one that was asked for.
+  claim before capsule.Capsule.rings(_, count) { count == options.rings }
+
   match options.command {
     :solve(file) => solve(read_design(file, options), options.rings)
     :shape(file) => shape(read_design(file, options), options.rings)

@@ -203,3 +203,46 @@ test "a gap that's wide beside the holes gets a caution" with scenarios {
     }
   })
 }
+
+const commands: List<Text> = ["solve", "shape", "curve", "corners", "gap"]
+
+test "--bias and --gap do for every command what editing the design does" with scenarios {
+  with_tool(
+    () => for command in commands {
+      as_drawn = run_command("{command} mic.json")
+      biased = run_command("{command} mic.json --bias 250")
+      expect biased == run_edited(command, `"bias_v": 200`, `"bias_v": 250`)
+      expect biased.exit_code == 0 and (biased == as_drawn) == (command == "curve")
+
+      widened = run_command("{command} mic.json --gap 25")
+      expect widened == run_edited(command, `"gap_um": 21`, `"gap_um": 25`)
+      expect widened.exit_code == 0 and (widened == as_drawn) == (command == "gap")
+    }
+  )
+}
+
+test "every command heeds --rings, and takes 200 without it" with scenarios {
+  with_tool(
+    () => for command in commands {
+      usual = run_command("{command} mic.json")
+      coarse = run_command("{command} mic.json --rings 10")
+      expect run_command("{command} mic.json --rings 200") == usual
+      expect coarse.exit_code == 0 and coarse.stdout != usual.stdout
+      for count in [9, 100_001] {
+        expect run_command("{command} mic.json --rings {count}")
+          == refusal("--rings must be 10 to 100000 (see --help)")
+      }
+    }
+  )
+}
+
+test "gap searches with the rings that were asked for, and reports with them" with scenarios {
+  with_tool(
+    () => for (count, gap) in [(10, "21.99"), (200, "21.94")] {
+      options = "mic.json --bias 400 --rings {count}"
+      listed = run_command("corners {options} --gap {gap}").stdout
+      expect run_command("gap {options}")
+        == CommandResult { stdout: "{listed}\nRecommended gap: {gap} µm\n" }
+    }
+  )
+}
