@@ -14,7 +14,7 @@
 6. The figures are those of the capsule that I described. If it can't be built or solved, I'm told so, and get no figures.
 
 ## Other rules
-- Gaps are recommended in steps of 0.01 µm, up to the foil's radius. The design's own gap plays no part, and the gap's tolerance keeps its size in microns.
+- Gaps are recommended in steps of 0.01 µm, up to the foil's radius. The design's own gap plays no part, and the gap's tolerance keeps its size in microns. A tolerance that would close all of those gaps is refused.
 - A bias within a billionth of the pull-in voltage counts as collapse, even if the margin is 0.
 - A corner's margin is measured against that corner's own bias.
 - Reports round pull-in voltages and margins down.

@@ -35,10 +35,7 @@ pub fn solve(drawn: Design, choice: [Extreme], ring_count: RingCount) -> Corner 
   claim if succeeds { identical(result.trial, redrawn(drawn, choice).nominal()) }
   claim if succeeds and result.response is not none { result.trial.bias_v < result.pull_in }
 
-  trial = redrawn(drawn, choice).nominal() catch bad {
-    fail BadDesign { reason: "at the tolerances {describe(drawn, choice)}: {bad.reason}" }
-  }
-
+  trial = build(drawn, choice)
   solved = operating.solve(trial.capsule, trial.bias_v, ring_count)
   response = solved.point.map(point => Response {
     capacitance: point.capacitance,
@@ -48,9 +45,19 @@ pub fn solve(drawn: Design, choice: [Extreme], ring_count: RingCount) -> Corner 
   Corner { extremes: choice, trial, pull_in: solved.pull_in, response }
 }
 
+// Refuses a design unless all of its corners can be built.
+pub fn check_all(drawn: Design) {
+  claim if succeeds {
+    every choice in combinations(drawn.tolerances.varied().size) { build(drawn, choice) succeeds }
+  }
+
+  check_drawing(drawn)
+  for choice in combinations(drawn.tolerances.varied().size) { _ = build(drawn, choice) }
+}
+
 // Refuses what's wrong with the drawing itself, so that it isn't blamed on a corner. A tolerance
 // with nothing to vary would list each capsule twice.
-pub fn check_drawing(drawn: Design) {
+fn check_drawing(drawn: Design) {
   plate = drawn.nominal().capsule.backplate
   varied = drawn.tolerances.varied()
   if varied.has(:profile_depth_percent) and plate.profile.all(point => point.depth_um == 0.0) {
@@ -59,6 +66,12 @@ pub fn check_drawing(drawn: Design) {
 
   if varied.has(:hole_diameter_mm) and plate.holes.is_empty() {
     fail BadDesign { reason: "hole_diameter_mm has a tolerance, but there are no holes" }
+  }
+}
+
+fn build(drawn: Design, choice: [Extreme]) -> Trial {
+  redrawn(drawn, choice).nominal() catch bad {
+    fail BadDesign { reason: "at the tolerances {describe(drawn, choice)}: {bad.reason}" }
   }
 }
 

@@ -28,8 +28,10 @@ pub fn smallest(drawn: Design, ring_count: RingCount) -> Hundredths? {
     (result is none) == not all_pass(drawn, widest(drawn), ring_count)
   }
 
-  corners.check_drawing(drawn)
   var too_small = 0, enough: Hundredths = widest(drawn)
+
+  // `all_pass` stops at the first corner that fails, so it may not reach one that can't be built.
+  corners.check_all(with_gap(drawn, enough))
   if not all_pass(drawn, enough, ring_count) { return none }
 
   // A wider gap weakens the pull on every ring, so it can only raise the pull-in voltage.
@@ -45,9 +47,10 @@ pub fn smallest(drawn: Design, ring_count: RingCount) -> Hundredths? {
   enough
 }
 
-// The foil's radius, or the nearest gap to it that a design can have.
+// The foil's radius, or the nearest gap to it that a design can have at its high extreme.
 fn widest(drawn: Design) -> Hundredths {
-  (drawn.foil.radius_mm * 1e5).to_int_clamped(1, 100_000_000)
+  most_um = 1e6 - drawn.tolerances.offset(:gap_um, :high).ceil()
+  min(drawn.foil.radius_mm * 1e5, most_um * 100.0).round().to_int_clamped(1, 100_000_000)
 }
 
 fn all_pass(drawn: Design, gap: Hundredths, ring_count: RingCount) -> Bool {

@@ -1,5 +1,5 @@
 import ./backplate { Backplate }
-import ./design { Foil }
+import ./design { BadDesign, Foil }
 import ./plain_model { Grid }
 import ./samples { Sketch, half_inch }
 import ./tolerances { Tolerance, Tolerances }
@@ -50,5 +50,39 @@ test "the gap stays open at its low extreme, however weak the bias" {
 }
 
 test "there's no gap for a margin that can't be kept" {
-  expect smallest(Design { ..half_inch(), bias_v: 1e6, margin_percent: 1000.0 }, 10) is none
+  drawn = Design { ..half_inch(), bias_v: 999_998.0, margin_percent: 1000.0 }
+  expect smallest(drawn, 10) is none
+  expect smallest(Design { ..drawn, bias_v: 1e6 }, 10) fails BadDesign {
+    reason: "at the tolerances tension -160, gap -1, bias +2: the tolerance on bias_v takes it out of range",
+  }
+}
+
+test "a corner that can't be built is refused, even after one that no gap would save" {
+  tolerances = Tolerances { backplate_radius_mm: Tolerance { minus: 0.0, plus: 2.0 } }
+  drawn = Design { ..half_inch(), margin_percent: each(50.0, 1e6), tolerances }
+  expect smallest(drawn, 10) fails BadDesign {
+    reason: "at the tolerances plate +2: the backplate is wider than the foil",
+  }
+}
+
+test "gaps are tried from 0.01 µm to the foil's radius, whatever gap the design has" {
+  var drawn = Design { ..half_inch(), bias_v: 1e-6, tolerances: Tolerances {} }
+  drawn.gap_um = each(1e-6, 1e6)
+  expect smallest(drawn, 10) == 1
+
+  drawn.foil.radius_mm = 4.35  // In hundredths of a micron, this comes to just under 435,000.
+  drawn.tolerances.gap_um = Tolerance { minus: 4349.995, plus: 1.0 }
+  expect smallest(drawn, 10) == 435_000
+
+  drawn.tolerances.gap_um = Tolerance { minus: 4350.0, plus: 1.0 }
+  expect smallest(drawn, 10) fails BadDesign {
+    reason: "at the tolerances gap -4350: the tolerance on gap_um takes it out of range",
+  }
+}
+
+test "a foil as wide as the largest gap still gets the closed form's gap" {
+  var drawn = at_200_volts(3000.0, Backplate { radius_mm: 1000.0 })
+  drawn.foil.radius_mm = 1000.0
+  needed = (8.8594e-12 * 260.0 * 260.0 / (2.0 * 2700.0 * 0.78923)).cbrt() + 1e-6
+  expect smallest(drawn, 1000) == (needed * 1e8).ceil().to_int()
 }
