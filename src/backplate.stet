@@ -40,10 +40,11 @@ pub fn Backplate.depth_um(self, radius_mm: F64) -> F64 {
   inner.depth_um + share * (outer.depth_um - inner.depth_um)
 }
 
-// Where the metal begins, which is at the edge of the center hole if there is one.
+// Where the metal begins, which is at the nearest edge of a hole that covers the center.
 pub fn Backplate.inner_radius_mm(self) -> F64 {
-  center_hole = @holes.first_where(holes => holes.circle_radius_mm == 0.0) else return 0.0
-  center_hole.diameter_mm / 2.0
+  hole =
+    @holes.first_where(holes => holes.circle_radius_mm < holes.diameter_mm / 2.0) else return 0.0
+  hole.diameter_mm / 2.0 - hole.circle_radius_mm
 }
 
 // The area that the holes leave between two radii on the plate.

@@ -1,7 +1,8 @@
 import math { pi }
 import ./amounts { Positive }
+import ./backplate { HoleCircle }
 import ./plain_model { Grid, Rest }
-import ./samples { Sketch, plain_disc }
+import ./samples { Sketch, plain_disc, profiled }
 
 fn point_at(capsule: Capsule, bias: F64) -> OperatingPoint {
   solve(capsule, bias, 200).point else panic("the bias is below pull-in")
@@ -67,4 +68,12 @@ test "capacitance and sensitivity are what a plain solver measures" (
   rest = Grid(capsule).relax(bias) else panic("the bias is below pull-in")
   expect (point.capacitance / rest.capacitance).is_near(1.0, 0.003)
   expect (point.sensitivity / measured_sensitivity(capsule, bias)).is_near(1.0, 0.003)
+}
+
+test "a peak that's drilled away plays no part, even if the hole is off center" {
+  hole = HoleCircle { circle_radius_mm: each(0.0, 0.001, 0.3), count: 1, diameter_mm: 2.0 }
+  var peaked = profiled([(0.5, 0.0), (0.6, 100.0)]), level = profiled([(0.0, 100.0)])
+  peaked.backplate.holes = [hole]
+  level.backplate.holes = [hole]
+  expect solve(peaked, 200.0, 200).pull_in == solve(level, 200.0, 200).pull_in
 }
