@@ -105,17 +105,30 @@ fn Capsule.breaks_mm(self) -> List<F64> {
   breaks
 }
 
-// Adds a ring that reaches out to `outer_mm`. On a slope it's halved until each part has nearly one
-// gap, which is to within 2% at 200 rings.
+// Adds a ring that reaches out to `outer_mm`, in several parts if it's on a slope.
 fn Capsule.extend_edges(self, edit edges: List<F64>, outer_mm: F64, count: RingCount) {
-  inner_mm = edges[edges.size - 1]
-  middle_mm = (inner_mm + outer_mm) / 2.0
-  unevenness = (@gap_um_at(outer_mm) / @gap_um_at(inner_mm)).ln().abs()
-  is_steep = @is_over_plate(inner_mm, outer_mm) and unevenness > 4.0 / F64(count)
-  if is_steep and inner_mm < middle_mm < outer_mm {
-    @extend_edges(edit edges, middle_mm, count)
-    @extend_edges(edit edges, outer_mm, count)
-  } else {
-    edges.push(outer_mm)
+  for cut in @slope_cuts_mm(edges[edges.size - 1], outer_mm, count) {
+    if edges[edges.size - 1] < cut < outer_mm { edges.push(cut) }
   }
+
+  edges.push(outer_mm)
+}
+
+// Where to cut a ring so that each part has nearly one gap, which is to within 1.5% at 200 rings.
+//
+// The cuts slide as the gap changes, and a new part grows from nothing. If one appeared all at
+// once, the pull-in voltage would jump, and the search for the smallest gap relies on its rising
+// steadily.
+fn Capsule.slope_cuts_mm(self, inner_mm: F64, outer_mm: F64, count: RingCount) -> List<F64> {
+  if not @is_over_plate(inner_mm, outer_mm) { return [] }
+  (inner_gap, outer_gap) = (@gap_um_at(inner_mm), @gap_um_at(outer_mm))
+  growth = 1.0 + 3.0 / F64(count)
+  var cuts = List<F64>(), gap = min(inner_gap, outer_gap) * growth
+  while gap < max(inner_gap, outer_gap) {
+    cuts.push(inner_mm + (outer_mm - inner_mm) * (gap - inner_gap) / (outer_gap - inner_gap))
+    gap *= growth
+  }
+
+  if outer_gap < inner_gap { cuts.reverse() }
+  cuts
 }

@@ -1,7 +1,8 @@
 import ./backplate { Backplate }
+import ./branch
 import ./design { BadDesign, Foil }
 import ./plain_model { Grid }
-import ./samples { Sketch, half_inch }
+import ./samples { Sketch, half_inch, profiled }
 import ./tolerances { Tolerance, Tolerances }
 
 const loose = Tolerances {
@@ -85,4 +86,32 @@ test "a foil as wide as the largest gap still gets the closed form's gap" {
   drawn.foil.radius_mm = 1000.0
   needed = (8.8594e-12 * 260.0 * 260.0 / (2.0 * 2700.0 * 0.78923)).cbrt() + 1e-6
   expect smallest(drawn, 1000) == (needed * 1e8).ceil().to_int()
+}
+
+// Halving this cone's first ring used to raise its pull-in voltage by 2% below a gap of 20.34 µm.
+test "on a steep cone with few rings, every gap below the recommended one fails" {
+  cone = Backplate { ..profiled([(0.0, 0.0), (3.6, 100.0)]).backplate, radius_mm: 3.6 }
+  drawn = Design {
+    ..half_inch(),
+    backplate: cone,
+    bias_v: 1718.0,
+    margin_percent: 0.0,
+    tolerances: Tolerances {},
+  }
+
+  gap = smallest(drawn, 10) else panic("about 20 µm will do")
+  expect every smaller in 1..gap { not all_pass(drawn, smaller, 10) }
+}
+
+test "a wider gap raises the pull-in voltage, however steep the profile" (depths: [u8; 3]) {
+  var capsule = profiled([(0.0, F64(depths[0])), (2.0, F64(depths[1])), (2.5, F64(depths[2]))])
+  var previous = 0.0
+
+  // Doubling the gap changes how many parts a slope is cut into, so this crosses such a change.
+  for step in 0..=100 {
+    capsule.gap_um = 5.0 + F64(step) / 20.0
+    pull_in = branch.turning_point(capsule.rings(10)).voltage()
+    expect pull_in > previous
+    previous = pull_in
+  }
 }
