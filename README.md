@@ -18,7 +18,7 @@ snaps against it, and recommends the smallest gap that keeps your voltage margin
     Margin             210.85% (50% required)
     Verdict            passes, at nominal dimensions
     Center deflection  0.47028 µm
-    Narrowest gap      20.859 µm
+    Narrowest gap      20.853 µm
     Capacitance        14.798 pF (14.598 pF with no bias)
     Sensitivity        8.1672 mV/Pa (-41.76 dB re 1 V/Pa)
 

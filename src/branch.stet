@@ -67,15 +67,32 @@ fn curve_point(rings: [Ring], shape: Shape) -> CurvePoint {
   }
 }
 
-// The least distance from the foil to the backplate's metal.
+// The least distance from the foil to the backplate's metal. That's often at a crest or an edge of
+// the plate, which is where two rings meet.
 pub fn narrowest_gap(rings: [Ring], shape: Shape) -> F64 {
   var narrowest = F64.infinity()
   for i, ring in rings {
     electrode = ring.electrode else continue
-    narrowest = min(narrowest, electrode.gap - shape.deflections[i].value)
+    at_middle = electrode.gap - shape.deflections[i].value
+    at_edge = min(
+      electrode.inner_gap - edge_deflection(rings, shape, i),
+      electrode.outer_gap - edge_deflection(rings, shape, i + 1),
+    )
+
+    // A ring is only pulled at its middle. So just before pull-in, a knife edge could seem to
+    // pierce the foil, although a real one snaps before it touches.
+    narrowest = min(narrowest, at_edge.clamp(at_middle / 2.0, at_middle))
   }
 
   narrowest
+}
+
+// Edge 0 is the center, and the last is the rim.
+fn edge_deflection(rings: [Ring], shape: Shape, edge: Int) -> F64 {
+  if edge == 0 { return shape.center() }
+  if edge == rings.size { return 0.0 }
+  (inner, outer) = (shape.deflections[edge - 1].value, shape.deflections[edge].value)
+  inner + (outer - inner) * rings[edge - 1].width / (rings[edge - 1].width + rings[edge].width)
 }
 
 fn flat(rings: [Ring]) -> Shape { settle(rings, 0.0, 0.0, :drive) else fail Unsolved {} }

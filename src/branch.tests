@@ -1,4 +1,5 @@
 import ./amounts { NonNegative }
+import ./backplate { HoleCircle }
 import ./balance { permittivity }
 import ./capsule { RingCount }
 import ./plain_model { Grid }
@@ -81,4 +82,24 @@ test "a foil with nothing to pull it is unsolved, and gets no pull-in voltage" {
 test "the curve has no long jump in voltage, even at its start" {
   voltages = curve(plain_disc().rings(50)).map(point => point.voltage)
   expect every i in 1..voltages.size { (voltages[i] - voltages[i - 1]).abs() < 25.0 }
+}
+
+test "with no voltage, the narrowest gap is the drawn one, wherever the plate is highest" {
+  var drilled = profiled([(0.0, 0.0), (2.0, 8.0)])
+  drilled.backplate.holes = [HoleCircle { circle_radius_mm: 0.0, count: 1, diameter_mm: 1.0 }]
+  for (capsule, gap) in [
+    (profiled([(0.0, 0.0), (4.5, 50.0)]), 20e-6),
+    (profiled([(0.0, 50.0), (4.5, 0.0)]), 20e-6),
+    (profiled([(1.0, 50.0), (2.0, 1.0), (3.0, 50.0)]), 21e-6),
+    (profiled([(0.0, 50.0), (9.0, 0.0)]), 45e-6),  // The plate's edge cuts this profile in half.
+    (drilled, 22e-6),
+  ] {
+    rings = capsule.rings(10)
+    expect narrowest_gap(rings, flat(rings)).is_near(gap, 1e-18)
+  }
+}
+
+test "the narrowest gap stays open over a knife edge" {
+  rings = profiled([(2.0, 1e3), (2.001, 0.0), (2.002, 1e3)]).rings(each(10, 50))
+  expect curve(rings).all(point => point.narrowest_gap > 0.0)
 }

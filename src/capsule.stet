@@ -36,13 +36,14 @@ fn Capsule.fringe_mm(self, radius_mm: F64) -> F64 { 2.0 / pi * @gap_um_at(radius
 // One ring of the foil, in SI units. Its load acts at its middle radius.
 pub data Ring {
   radius: F64,
+  width: F64,
   area: F64,
   compliance: F64,  // How much further it moves than the next ring out, for each newton passed on.
   electrode: Electrode?,
 }
 
-// The metal that faces a ring, and how far it is from the flat foil.
-pub data Electrode { area: F64, gap: F64 }
+// The metal that faces a ring, and how far it is from the flat foil at its middle and its edges.
+pub data Electrode { area: F64, gap: F64, inner_gap: F64, outer_gap: F64 }
 
 // The fewest rings to lay over the backplate.
 pub type RingCount = Int where 10 <= it <= 100_000
@@ -56,6 +57,7 @@ pub fn Capsule.rings(self, count: RingCount) -> List<Ring> {
     next_middle = if edges.get(i + 2) is some(beyond) { (outer + beyond) / 2.0 } else { outer }
     Ring {
       radius: middle * 1e-3,
+      width: (outer - inner) * 1e-3,
       area: tau * middle * (outer - inner) * 1e-6,
       compliance: (next_middle / middle).ln() / (tau * @tension_n_per_m),
       electrode: @electrode_between(inner, outer),
@@ -67,7 +69,12 @@ fn Capsule.electrode_between(self, inner_mm: F64, outer_mm: F64) -> Electrode? {
   if not @is_over_plate(inner_mm, outer_mm) { return none }
   area = @backplate.metal_area_mm2(inner_mm, outer_mm)
   if area <= 0.0 { return none }  // A sliver of a ring can round to nothing.
-  Electrode { area: area * 1e-6, gap: @gap_um_at((inner_mm + outer_mm) / 2.0) * 1e-6 }
+  Electrode {
+    area: area * 1e-6,
+    gap: @gap_um_at((inner_mm + outer_mm) / 2.0) * 1e-6,
+    inner_gap: @gap_um_at(inner_mm) * 1e-6,
+    outer_gap: @gap_um_at(outer_mm) * 1e-6,
+  }
 }
 
 fn Capsule.is_over_plate(self, inner_mm: F64, outer_mm: F64) -> Bool {

@@ -33,7 +33,7 @@ test "solve reports the operating point" with scenarios {
     Margin             210.85% (50% required)
     Verdict            passes, at nominal dimensions
     Center deflection  0.47028 µm
-    Narrowest gap      20.859 µm
+    Narrowest gap      20.853 µm
     Capacitance        14.798 pF (14.598 pF with no bias)
     Sensitivity        8.1672 mV/Pa (-41.76 dB re 1 V/Pa)
 
@@ -117,7 +117,7 @@ test "curve labels every row after the pull-in voltage as unstable" with scenari
     answer = run_command("curve mic.json")
     lines = answer.stdout.lines()
     expect lines[..2]
-      == ["voltage_v,center_deflection_um,narrowest_gap_um,branch", "0,0,21.007500,stable"]
+      == ["voltage_v,center_deflection_um,narrowest_gap_um,branch", "0,0,21.000000,stable"]
     turn = lines.find_where(line => line.starts_with("621.70")) else panic("the turn is a row")
     expect lines[1..turn + 1].all(line => line.ends_with(",stable"))
     expect lines.size > turn + 10 and lines[turn + 1..].all(line => line.ends_with(",unstable"))
