@@ -52,8 +52,18 @@ Each ring is pulled as a parallel plate by the metal that the holes leave under 
 open-circuit at constant charge, above the vent's cutoff and below resonance.
 
 The field at the metal's edges is left out, which puts pull-in a little high: by about 0.8% for the
-example. A report carries a caution if that estimate reaches 2%. The default of 200 rings is good to
-about 0.01% for a gentle profile, and 0.2% for a narrow ridge by the rim. Raise `--rings` to check.
+example. A report carries a caution if that estimate reaches 2%.
+
+The default of 200 rings comes this close to 4,000, in tests at 30% and 90% of the pull-in voltage:
+
+| Backplate | Pull-in | Center deflection, narrowest gap, capacitance and sensitivity |
+|-|-|-|
+| The example | 0.01% | 0.01% |
+| A gentle profile: slopes up to 29 µm per mm, under a half-inch foil, with a gap of 10 to 40 µm | 0.01% | 0.05% |
+| A ridge 0.2 mm wide by the rim | 0.1% | 0.2% |
+
+Closer to pull-in, the errors in the last column grow: the example's sensitivity is 0.07% high at
+621.6 V. Raise `--rings` to check.
 
 ## What's proved, and what isn't
 

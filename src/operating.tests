@@ -2,10 +2,10 @@ import math { pi }
 import ./amounts { Positive }
 import ./backplate { HoleCircle }
 import ./plain_model { Grid, Rest }
-import ./samples { Sketch, plain_disc, profiled }
+import ./samples { Sketch, half_inch, plain_disc, profiled }
 
-fn point_at(capsule: Capsule, bias: F64) -> OperatingPoint {
-  solve(capsule, bias, 200).point else panic("the bias is below pull-in")
+fn point_at(capsule: Capsule, bias: F64, ring_count: RingCount = 200) -> OperatingPoint {
+  solve(capsule, bias, ring_count).point else panic("the bias is below pull-in")
 }
 
 test "at a low bias a plain disc has the textbook capacitance and sensitivity" {
@@ -76,4 +76,36 @@ test "a peak that's drilled away plays no part, even if the hole is off center" 
   peaked.backplate.holes = [hole]
   level.backplate.holes = [hole]
   expect solve(peaked, 200.0, 200).pull_in == solve(level, 200.0, 200).pull_in
+}
+
+// The errors fall as the square of the count, so 4,000 rings stand for the exact answer.
+fn expect_accuracy(capsule: Capsule, pull_in_percent: F64, others_percent: F64) {
+  exact_pull_in = branch.turning_point(capsule.rings(4000)).voltage()
+  expect (solve(capsule, 1.0, 200).pull_in / exact_pull_in).is_near(1.0, pull_in_percent / 100.0)
+  for share in [0.3, 0.9] {
+    usual = point_at(capsule, share * exact_pull_in).figures()
+    exact = point_at(capsule, share * exact_pull_in, 4000).figures()
+    for i, figure in usual {
+      expect (figure / exact[i]).is_near(1.0, others_percent / 100.0)
+    }
+  }
+}
+
+fn OperatingPoint.figures(self) -> List<F64> {
+  narrowest_gap = branch.narrowest_gap(@rings, @shape)
+  [@shape.center(), narrowest_gap, @flat_capacitance, @capacitance, @sensitivity]
+}
+
+test "200 rings are as good as README.md says for the example" {
+  expect_accuracy(half_inch().nominal().capsule, 0.01, 0.01)
+}
+
+test "200 rings are as good as README.md says for a gentle profile" (sketch: Sketch) {
+  expect_accuracy(sketch.capsule(), 0.01, 0.05)
+}
+
+test "200 rings are as good as README.md says for a ridge by the rim" {
+  floor_um = each(80.0, 2000.0)
+  ridged = profiled([(4.1, floor_um), (4.101, 0.0), (4.3, 0.0), (4.301, floor_um)])
+  expect_accuracy(ridged, 0.1, 0.2)
 }
