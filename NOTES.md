@@ -18,6 +18,7 @@
 - A bias within a billionth of the pull-in voltage counts as collapse, even if the margin is 0.
 - A corner's margin is measured against that corner's own bias.
 - Reports round pull-in voltages and margins down.
+- The caution on a list of corners gives the largest estimate among them. CSV output carries none.
 - A tolerance of zero adds no corners. With no tolerances, the nominal capsule is the one corner.
 - All holes grow or shrink together, and all of the profile's depths scale together. A tolerance on holes or depths that aren't there is refused.
 - Holes may not touch each other or the backplate's edge. If any corner can't be built, `corners` and `gap` refuse the design.

@@ -196,11 +196,21 @@ test "a gap that's wide beside the holes gets a caution" with scenarios {
   with_tool(() => {
     for command in [
       "solve mic.json --gap 150",
+      "solve mic.json --gap 150 --bias 20000",
       "corners mic.json --gap 150",
       "gap mic.json --bias 7000",
     ] {
       expect run_command(command).stdout.contains("pull-in voltage roughly 5% too high")
     }
+  })
+}
+
+test "the caution comes as soon as any corner would get it by itself" with scenarios {
+  with_tool(() => {
+    expect not run_command("solve mic.json --gap 55").stdout.contains("Caution")
+    expect not run_command("corners mic.json --gap 54.5").stdout.contains("Caution")
+    expect run_command("solve mic.json --gap 56").stdout.contains("roughly 2% too high")
+    expect run_command("corners mic.json --gap 55.5").stdout.contains("roughly 2% too high")
   })
 }
 

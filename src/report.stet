@@ -1,7 +1,6 @@
 // What the commands print.
 import unicode
 import ./branch
-import ./capsule { Capsule }
 import ./corners { Corner }
 import ./design { Design }
 import ./margin { Trial }
@@ -18,12 +17,14 @@ pub fn solution(trial: Trial, solved: Solution) -> Text {
     ["Margin", margin],
     ["Verdict", "{trial.verdict(solved.pull_in).label}, at nominal dimensions"],
   ]
+  fringing_error = trial.capsule.fringing_error()
   point = solved.point
     else return unicode.format_table(rows, [])
       + "\nThe foil snaps against the backplate at this bias, so there's no operating point.\n"
+      + caution(fringing_error)
 
   rows.append(point_rows(point))
-  "{unicode.format_table(rows, [])}\n{shape_table(trial, point)}{caution(trial.capsule)}"
+  "{unicode.format_table(rows, [])}\n{shape_table(trial, point)}{caution(fringing_error)}"
 }
 
 fn point_rows(point: OperatingPoint) -> List<List<Text>> {
@@ -81,12 +82,16 @@ pub fn corner_list(drawn: Design, solved: [Corner]) -> Text {
 
   worst = solved.find_min_by(corner => corner.trial.kept_percent(corner.pull_in))
     else panic("there's always a corner")
+  fringing_error = solved
+      .map(corner => corner.trial.capsule.fringing_error())
+      .max_by(error => error)
+    else panic("there's always a corner")
   passing = solved.count(corner => corner.passes())
   unicode.format_table(rows, alignments)
     + "\nCorners that keep a margin of {drawn.margin_percent}% at a gap of {drawn.gap_um} µm: "
     + "{passing} of {solved.size}.\n"
     + "The worst is number {worst + 1}, with {kept(solved[worst].trial, solved[worst].pull_in)}.\n"
-    + caution(solved[worst].trial.capsule)
+    + caution(fringing_error)
 }
 
 fn corner_row(drawn: Design, number: Int, corner: Corner) -> List<Text> {
@@ -106,8 +111,7 @@ fn corner_row(drawn: Design, number: Int, corner: Corner) -> List<Text> {
   row
 }
 
-fn caution(built: Capsule) -> Text {
-  error = built.fringing_error()
+fn caution(error: F64) -> Text {
   if error < fringing_worth_a_caution { return "" }
   "\nCaution: the field at the edges of the holes and the backplate is left out.\n"
     + "Here that may put the pull-in voltage roughly {(100.0 * error).to_fixed(0)}% too high.\n"
