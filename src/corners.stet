@@ -19,11 +19,23 @@ pub data Response { capacitance: F64, sensitivity: F64 }
 
 pub fn Corner.verdict(self) -> Verdict { @trial.verdict(@pull_in) }
 
-pub fn Corner.passes(self) -> Bool { @verdict() == :passes }
+pub fn Corner.passes(self) -> Bool {
+  claim result == (@keeps_margin() and operating.holds(@pull_in, @trial.bias_v))
+
+  @verdict() == :passes
+}
+
+pub spec fn Corner.keeps_margin(self) -> Bool {
+  @pull_in > @trial.bias_v and @pull_in >= @trial.bias_v * (1.0 + @trial.margin_percent / 100.0)
+}
 
 pub fn solve_all(drawn: Design, ring_count: RingCount) -> List<Corner> {
   claim if succeeds {
     result.map(corner => corner.extremes) == combinations(drawn.tolerances.varied().size)
+  }
+
+  claim if succeeds {
+    every corner in result { identical(corner, solve(drawn, corner.extremes, ring_count)) }
   }
 
   check_drawing(drawn)
@@ -34,6 +46,12 @@ pub fn solve(drawn: Design, choice: [Extreme], ring_count: RingCount) -> Corner 
   claim if succeeds { result.extremes == choice }
   claim if succeeds { identical(result.trial, redrawn(drawn, choice).nominal()) }
   claim if succeeds and result.response is not none { result.trial.bias_v < result.pull_in }
+  claim if succeeds {
+    identical(
+      result.pull_in,
+      operating.solve(result.trial.capsule, result.trial.bias_v, ring_count).pull_in,
+    )
+  }
 
   trial = build(drawn, choice)
   solved = operating.solve(trial.capsule, trial.bias_v, ring_count)

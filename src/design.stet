@@ -28,6 +28,18 @@ pub fn parse(source: [u8]) -> Design {
 
 // The capsule as drawn.
 pub fn Design.nominal(self) -> Trial {
+  claim if succeeds { result.capsule.flaw() is none }
+  claim if succeeds {
+    result.capsule.foil_radius_mm == @foil.radius_mm
+      and result.capsule.tension_n_per_m == @foil.tension_n_per_m
+      and result.capsule.gap_um == @gap_um
+      and identical(result.capsule.backplate, @backplate)
+      and result.capsule.stray_capacitance_pf == @stray_capacitance_pf
+      and result.capsule.back_volume_mm3 == @back_volume_mm3
+      and result.bias_v == @bias_v
+      and result.margin_percent == @margin_percent
+  }
+
   capsule = Capsule {
     foil_radius_mm: @foil.radius_mm,
     tension_n_per_m: @foil.tension_n_per_m,

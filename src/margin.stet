@@ -18,6 +18,10 @@ pub fn Trial.verdict(self, pull_in: F64) -> Verdict {
   // Even if no margin is asked for, a foil that would snap doesn't pass.
   claim if result == :passes { @bias_v < pull_in }
 
+  // Nor is a capsule failed without cause.
+  claim if result == :short { not (pull_in >= @bias_v * (1.0 + @margin_percent / 100.0)) }
+  claim (result == :collapses) == not operating.holds(pull_in, @bias_v)
+
   if not operating.holds(pull_in, @bias_v) { return :collapses }
   if pull_in >= @bias_v * (1.0 + @margin_percent / 100.0) { :passes } else { :short }
 }

@@ -23,6 +23,10 @@ pub type OperatingPoint {
 
 pub fn solve(capsule: Capsule, bias: F64, ring_count: RingCount) -> Solution {
   claim if succeeds and result.point is not none { bias < result.pull_in }
+  claim if succeeds { (result.point is not none) == holds(result.pull_in, bias) }
+  claim if succeeds {
+    identical(result.pull_in, branch.turning_point(capsule.rings(ring_count)).voltage())
+  }
 
   rings = capsule.rings(ring_count)
   pull_in = branch.turning_point(rings).voltage()
@@ -44,6 +48,9 @@ pub fn solve(capsule: Capsule, bias: F64, ring_count: RingCount) -> Solution {
 
 // Whether the foil stays off the backplate at this bias.
 pub fn holds(pull_in: F64, bias: F64) -> Bool {
+  // Only a bias that really is at the brink is turned away.
+  claim if 0.0 < bias <= 0.999_999_998 * pull_in and 1e-6 <= pull_in <= 1e30 { result }
+
   bias < pull_in and not bias.is_near(pull_in, pull_in_uncertainty * pull_in)
 }
 

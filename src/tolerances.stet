@@ -44,6 +44,23 @@ pub fn Tolerances.offset(self, quantity: Quantity, extreme: Extreme) -> F64 {
   }
 }
 
+// Each quantity's extremes are the `minus` and `plus` that the file gives under its own name.
+pub proof fn offsets_are_as_written(written: Tolerances) {
+  claim spans(written, :foil_radius_mm, written.foil_radius_mm)
+    and spans(written, :tension_n_per_m, written.tension_n_per_m)
+    and spans(written, :gap_um, written.gap_um)
+    and spans(written, :backplate_radius_mm, written.backplate_radius_mm)
+    and spans(written, :profile_depth_percent, written.profile_depth_percent)
+    and spans(written, :hole_diameter_mm, written.hole_diameter_mm)
+    and spans(written, :bias_v, written.bias_v)
+}
+
+spec fn spans(written: Tolerances, quantity: Quantity, tolerance: Tolerance?) -> Bool {
+  (low, high) = (written.offset(quantity, :low), written.offset(quantity, :high))
+  given = tolerance else return low == 0.0 and high == 0.0
+  low == -given.minus and high == given.plus
+}
+
 // The quantities that have two extremes. Any other would only list each capsule twice.
 pub fn Tolerances.varied(self) -> List<Quantity> {
   claim every quantity: Quantity {
