@@ -29,6 +29,10 @@ pub spec fn Corner.keeps_margin(self) -> Bool {
   @pull_in > @trial.bias_v and @pull_in >= @trial.bias_v * (1.0 + @trial.margin_percent / 100.0)
 }
 
+pub spec fn Corner.is_of(self, drawn: Design) -> Bool {
+  build(drawn, @extremes) returns trial and identical(@trial, trial)
+}
+
 pub fn solve_all(drawn: Design, ring_count: RingCount) -> List<Corner> {
   claim if succeeds {
     result.map(corner => corner.extremes) == combinations(drawn.tolerances.varied().size)

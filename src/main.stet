@@ -7,9 +7,30 @@ import ./branch { Unsolved }
 import ./capsule { RingCount }
 import ./corners
 import ./design { BadDesign, Design }
+import ./extremes { combinations }
 import ./gap_search
 import ./operating
 import ./report
+
+// Whichever command asks for a report, it has a sensitivity only for a bias below pull-in.
+claim before report.solution(trial, solved) {
+  solved.point is none or trial.bias_v < solved.pull_in
+}
+
+claim before report.corner_list(_, solved) {
+  every corner in solved {
+    corner.response is none or corner.trial.bias_v < corner.pull_in
+  }
+}
+
+// A list of corners has every combination once, and comes with a recommendation only if all pass.
+claim before report.corner_list(drawn, solved) {
+  solved.map(corner => corner.extremes) == combinations(drawn.tolerances.varied().size)
+}
+
+claim before report.recommendation(chosen, solved) {
+  every corner in solved { corner.is_of(chosen) and corner.keeps_margin() }
+}
 
 // Solves how a charged microphone diaphragm bows, and finds the voltage at which it snaps in.
 data Options {
@@ -87,6 +108,11 @@ fn list_corners(drawn: Design, ring_count: RingCount) -> Answer {
 }
 
 fn recommend_gap(drawn: Design, ring_count: RingCount) -> Answer {
+  claim before report.recommendation(shown, _) {
+    gap_search.smallest(drawn, ring_count) returns some(found)
+      and identical(shown, Design { ..drawn, gap_um: F64(found) / 100.0 })
+  }
+
   gap = gap_search.smallest(drawn, ring_count)
     else return Answer { text: report.no_gap(drawn), is_good: false }
   chosen = gap_search.with_gap(drawn, gap)
@@ -101,6 +127,10 @@ fn complain(exit: Exit, message: Str) -> u8 {
 }
 
 fn main() -> u8 {
+  // A design that can't be built or solved gets no figures.
+  claim before io.with_stdout(_) { run returned _ }
+  claim if (run failed Unsolved) { result == 3 }
+
   options = cli.read<Options>("pullin") catch e { return cli.report(e) }
   answer = run(options) catch failure {
     return match failure {
