@@ -75,7 +75,12 @@ fn shared_area(a: F64, b: F64, apart: F64) -> F64 {
 
 // Says why the holes can't be drilled, if they can't. The areas above hold only if they can.
 pub fn Backplate.flaw(self) -> Text? {
+  // No circle or pair of circles is overlooked, and nothing else is refused.
+  claim (result is none) == every i in 0..@holes.size { @has_room(@holes[i], @holes[..i]) }
+
   for i, holes in @holes {
+    invariant every done in 0..i { @has_room(@holes[done], @holes[..done]) }
+
     if holes.circle_radius_mm + holes.diameter_mm / 2.0 >= @radius_mm {
       return "holes[{i}] reaches the backplate's edge"
     }
@@ -87,6 +92,12 @@ pub fn Backplate.flaw(self) -> Text? {
   }
 
   none
+}
+
+spec fn Backplate.has_room(self, holes: HoleCircle, others: [HoleCircle]) -> Bool {
+  holes.circle_radius_mm + holes.diameter_mm / 2.0 < @radius_mm
+    and not holes.is_crowded()
+    and every other in others { not other.runs_into(holes) }
 }
 
 fn HoleCircle.is_crowded(self) -> Bool {

@@ -46,6 +46,18 @@ test "holes that can't be drilled are refused" {
   expect drilled([circle(2.0, 6, 0.8), circle(2.5, 6, 0.8, 30.0)]).flaw() is none
 }
 
+test "a flaw is found in any circle or pair of circles, and touching counts" {
+  sound: List<HoleCircle> = [circle(0.0, 1, 0.5), circle(1.5, 4, 0.5), circle(3.0, 4, 0.5)]
+  expect drilled(sound).flaw() is none
+  expect drilled(sound + [circle(3.75, 1, 0.5)]).flaw() == "holes[3] reaches the backplate's edge"
+  expect drilled(sound + [circle(0.75, 12, 0.5)]).flaw()
+    == "the holes of holes[3] run into each other"
+  for i, touched in sound {
+    expect drilled(sound + [circle(touched.circle_radius_mm + 0.5, 1, 0.5)]).flaw()
+      == "holes[3] runs into holes[{i}] (first_hole_deg turns a circle of holes)"
+  }
+}
+
 type FewHoles = Int where 1 <= it <= 12
 
 fn HoleCircle.centers(self) -> List<(F64, F64)> {

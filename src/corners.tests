@@ -124,3 +124,35 @@ test "a tolerance on something that the backplate lacks is refused" {
     reason: "profile_depth_percent has a tolerance, but the profile has no depth",
   }
 }
+
+test "a depth can shrink to nothing and no further, even if the center has none" {
+  var drawn = Design {
+    ..half_inch(),
+    tolerances: Tolerances { profile_depth_percent: range(100.0, 0.0) },
+  }
+
+  drawn.backplate.profile = with_depths([0.0, 4.0, 0.0])
+  expect solve_all(drawn, 10)[0].trial.capsule.backplate.profile == with_depths([0.0, 0.0, 0.0])
+
+  drawn.tolerances.profile_depth_percent = range(101.0, 0.0)
+  expect solve_all(drawn, 10) fails BadDesign {
+    reason: "at the tolerances depth -101: the tolerance on profile_depth_percent takes it out of range",
+  }
+}
+
+test "a tolerance that closes the last circle's holes, or joins two circles, is refused" {
+  var drawn = Design {
+    ..half_inch(),
+    tolerances: Tolerances { hole_diameter_mm: range(0.25, 0.0) },
+  }
+
+  drawn.backplate.holes = with_diameters([0.75, 1.0, 0.25])
+  expect solve_all(drawn, 10) fails BadDesign {
+    reason: "at the tolerances holes -0.25: the tolerance on hole_diameter_mm takes it out of range",
+  }
+
+  drawn.tolerances.hole_diameter_mm = range(0.0, 0.75)
+  expect solve_all(drawn, 10) fails BadDesign {
+    reason: "at the tolerances holes +0.75: holes[2] runs into holes[1] (first_hole_deg turns a circle of holes)",
+  }
+}

@@ -14,3 +14,14 @@ test "a mistyped design is solved or refused, with no panic or hang" (position: 
 
   expect corner_count is 0 | 8
 }
+
+test "what a design leaves out adds nothing" {
+  drawn = parse(
+    `{"foil": {"radius_mm": 4, "tension_n_per_m": 3000}, "gap_um": 20, "bias_v": 200, `
+      + `"margin_percent": 25, "backplate": {"radius_mm": 3, `
+      + `"holes": [{"circle_radius_mm": 2, "count": 6, "diameter_mm": 1}]}}`
+  )
+  expect drawn.stray_capacitance_pf == 0.0 and drawn.back_volume_mm3 is none
+  expect drawn.backplate.profile.is_empty() and drawn.backplate.holes[0].first_hole_deg == 0.0
+  expect drawn.tolerances.varied().is_empty()
+}

@@ -256,3 +256,14 @@ test "gap searches with the rings that were asked for, and reports with them" wi
     }
   )
 }
+
+test "no command gives figures for a design that can't be built" with scenarios {
+  with_tool(() => {
+    for command in commands {
+      expect run_edited(command, `"count": 6`, `"count": 13`)
+        == refusal("the holes of holes[0] run into each other")
+      expect run_edited(command, "1.8", "3.6")
+        == refusal(`"backplate.profile": must be in order of rising radius`)
+    }
+  })
+}
