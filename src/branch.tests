@@ -48,6 +48,8 @@ fn expect_one_turn(rings: [Ring]) {
   expect every i in 1..stable { points[i - 1].voltage < points[i].voltage }
   expect points[stable - 1].voltage == turning_point(rings).voltage()
   expect points[stable..].all(point => point.voltage < points[stable - 1].voltage)
+  expect points.find_where(point => point.narrowest_gap < points[stable - 1].narrowest_gap / 4.0)
+    == points.size - 1
 }
 
 test "the curve rises stably to the turning point, and falls back unstably" (sketch: Sketch) {
@@ -102,4 +104,9 @@ test "with no voltage, the narrowest gap is the drawn one, wherever the plate is
 test "the narrowest gap stays open over a knife edge" {
   rings = profiled([(2.0, 1e3), (2.001, 0.0), (2.002, 1e3)]).rings(each(10, 50))
   expect curve(rings).all(point => point.narrowest_gap > 0.0)
+}
+
+test "where the plate is highest at the rim, the foil never narrows the gap there" {
+  rings = profiled([(0.0, 50.0), (4.5, 0.0)]).rings(10)
+  expect narrowest_gap(rings, shape_at(rings, 500.0)).is_near(20e-6, 1e-18)
 }

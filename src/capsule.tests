@@ -35,3 +35,24 @@ test "fringing is nothing for a plain disc, and fills in holes that are narrower
   capsule.backplate.holes = [HoleCircle { circle_radius_mm: 3.0, count: 81, diameter_mm: 0.1 }]
   expect capsule.fringing_error().is_near((1.0 / 0.99).sqrt() - 1.0, 1e-12)
 }
+
+test "fringing counts every circle of holes" {
+  var capsule = Capsule { ..plain_disc(), gap_um: 200.0 }
+  for circle_radius_mm in [2.0, 3.0, 4.0] {
+    capsule.backplate.holes.push(HoleCircle { circle_radius_mm, count: 81, diameter_mm: 0.1 })
+  }
+
+  expect capsule.fringing_error().is_near((1.0 / 0.97).sqrt() - 1.0, 1e-12)
+}
+
+test "no ring straddles a point of a long profile, and each has nearly one gap" (depths: [u8; 9]) {
+  capsule = profiled(List.filled_by(9, i => (0.1 + 0.49 * F64(i), F64(depths[i]))))
+  for ring in capsule.rings(200) {
+    inner_mm = (ring.radius - ring.width / 2.0) * 1e3
+    outer_mm = (ring.radius + ring.width / 2.0) * 1e3
+    expect not capsule.backplate.profile.any(
+      point => inner_mm + 1e-12 < point.radius_mm < outer_mm - 1e-12
+    )
+    expect (capsule.gap_um_at(outer_mm) / capsule.gap_um_at(inner_mm)).is_near(1.0, 0.015 + 1e-9)
+  }
+}

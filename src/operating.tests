@@ -29,8 +29,23 @@ test "there's an operating point right up to pull-in, and none from there on" (s
       and point.sensitivity.is_finite()
   }
 
-  for share in [1.0, 1.000000001, 1.5, 1000.0] {
+  for share in [0.9999999991, 1.0, 1.000000001, 1.5, 1000.0] {
     expect solve(capsule, share * turn.voltage(), 20).point is none
+  }
+}
+
+// On the unstable branch the foil would move back as the bias rose. This doesn't ask `is_stable`.
+test "more bias draws every ring of the offered shape closer, up to pull-in" (depths: [u8; 3]) {
+  capsule = profiled([(0.0, F64(depths[0])), (3.0, F64(depths[1])), (3.1, F64(depths[2]))])
+  pull_in = solve(capsule, 1.0, 20).pull_in
+  shares = [0.5, 0.99, 0.9999, 0.999999, 0.99999999]
+  shapes = shares.map(share => point_at(capsule, share * pull_in, 20).shape)
+  for i in 1..shapes.size {
+    expect every ring, deflection in shapes[i].deflections {
+      deflection.value > shapes[i - 1].deflections[ring].value
+    }
+
+    expect shapes[i].rim.value.abs() <= 1e-11 * shapes[i].center()
   }
 }
 
