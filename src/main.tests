@@ -267,3 +267,48 @@ test "no command gives figures for a design that can't be built" with scenarios 
     }
   })
 }
+
+// The textbook disc, at a bias that hardly changes its gap.
+const disc = """
+  \{
+    "foil": \{ "radius_mm": 4.5, "tension_n_per_m": 3000 }, "gap_um": 20,
+    "backplate": \{ "radius_mm": 4.5 }, "bias_v": 1, "margin_percent": 0
+  }
+  """
+
+// The numbers in each row of the CSV that a command prints for the disc.
+fn rows_for_disc(command: Str) -> List<List<F64>> {
+  answer = run_command("{command} -", input: disc)
+  lines = answer.stdout.lines()
+  expect answer.exit_code == 0 and lines.size > 50
+  lines[1..].map(line => line.split(',').filter_map(cell => cell.to_float()))
+}
+
+test "every row of a weakly pulled disc's shape lies on the textbook parabola" with scenarios {
+  center_um = 8.8594e-12 / (2.0 * 20e-6 * 20e-6) * 4.5 * 4.5 / (4.0 * 3000.0)
+  with_tool(() => {
+    for row in rows_for_disc("shape") {
+      [radius_mm, deflection_um] = row else panic("a row has two numbers")
+      expect (deflection_um / center_um).is_near(1.0 - (radius_mm / 4.5).powi(2), 1e-4)
+    }
+  })
+}
+
+test "in every row of a disc's curve, the deflection and the gap left add up" with scenarios {
+  with_tool(() => {
+    for row in rows_for_disc("curve") {
+      [_, center_um, narrowest_um] = row else panic("a row has three numbers")
+      expect (center_um + narrowest_um).is_near(20.0, 2e-6)
+    }
+  })
+}
+
+test "solve rounds a near miss down, so that it doesn't look like a pass" with scenarios {
+  with_tool(() => {
+    // The pull-in voltage is 565.4750 V.
+    answer = run_edited("solve --gap 20 --bias 376.99", "3160", "3000")
+    expect answer.exit_code == 1
+    expect answer.stdout.lines()[2..4]
+      == ["Pull-in voltage    565.47 V", "Margin             49.99% (50% required)"]
+  })
+}
