@@ -66,6 +66,14 @@ test "a corner that can't be built is refused, even after one that no gap would 
   }
 }
 
+test "a tolerance with nothing to vary is refused, as it is by corners" {
+  var drawn = at_200_volts(3000.0, Backplate { radius_mm: 4.5 })
+  drawn.tolerances.hole_diameter_mm = Tolerance { minus: 0.1, plus: 0.1 }
+  expect smallest(drawn, 10) fails BadDesign {
+    reason: "hole_diameter_mm has a tolerance, but there are no holes",
+  }
+}
+
 test "gaps are tried from 0.01 µm to the foil's radius, whatever gap the design has" {
   var drawn = Design { ..half_inch(), bias_v: 1e-6, tolerances: Tolerances {} }
   drawn.gap_um = each(1e-6, 1e6)

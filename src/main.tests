@@ -305,10 +305,10 @@ test "in every row of a disc's curve, the deflection and the gap left add up" wi
 
 test "solve rounds a near miss down, so that it doesn't look like a pass" with scenarios {
   with_tool(() => {
-    // The pull-in voltage is 565.4750 V.
-    answer = run_edited("solve --gap 20 --bias 376.99", "3160", "3000")
+    // The pull-in voltage is 566.4166 V.
+    answer = run_edited("solve --gap 20 --bias 377.62", "3160", "3010")
     expect answer.exit_code == 1
     expect answer.stdout.lines()[2..4]
-      == ["Pull-in voltage    565.47 V", "Margin             49.99% (50% required)"]
+      == ["Pull-in voltage    566.41 V", "Margin             49.99% (50% required)"]
   })
 }
