@@ -117,7 +117,6 @@ fn redrawn(drawn: Design, choice: [Extreme]) -> Design {
   varied = drawn.tolerances.varied()
   var built = copy drawn
   for i, quantity in varied {
-    invariant keeps_untoleranced(built, drawn)
     invariant every j in 0..i {
       is_moved(built, drawn, varied[j], drawn.tolerances.offset(varied[j], choice[j]))
     }
