@@ -50,7 +50,12 @@ pub fn curve(rings: [Ring]) -> List<CurvePoint> {
     // spaced.
     next = step(rings, shape, curve_stride * min(F64(2 * taken + 1) / 50.0, 1.0))
     if shape.is_stable() and not next.is_stable() { points.push(curve_point(rings, turn)) }
-    points.push(curve_point(rings, next))
+
+    // A step can happen to land on the turn, which has its own point.
+    if not next.drive.is_near(turn.drive, 1e-9 * turn.drive) {
+      points.push(curve_point(rings, next))
+    }
+
     if narrowest_gap(rings, next) < last_gap { return points }
     shape = next
   }

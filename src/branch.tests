@@ -56,6 +56,19 @@ test "the curve rises stably to the turning point, and falls back unstably" (ske
   expect_one_turn(sketch.capsule().rings(30))
 }
 
+test "the turn is listed once, even if a step lands on it" {
+  sketch = Sketch {
+    tension: 0,
+    gap: 4,
+    plate: 4,
+    depths: [1, 5, 5, 1],
+    holes: 0,
+    has_center_hole: false,
+  }
+
+  expect_one_turn(sketch.capsule().rings(30))
+}
+
 fn ridge_by_the_rim(floor_um: NonNegative) -> List<Ring> {
   profiled([(4.1, floor_um), (4.101, 0.0), (4.3, 0.0), (4.301, floor_um)]).rings(100)
 }
