@@ -43,6 +43,10 @@ test "fringing counts every circle of holes" {
   }
 
   expect capsule.fringing_error().is_near((1.0 / 0.97).sqrt() - 1.0, 1e-12)
+
+  // At this gap the field reaches halfway to each hole's center, and leaves a quarter of it open.
+  capsule.gap_um = 25.0 * pi / 2.0
+  expect capsule.fringing_error().is_near(((1.0 - 0.03 / 4.0) / 0.97).sqrt() - 1.0, 1e-12)
 }
 
 test "no ring straddles a point of a long profile, and each has nearly one gap" (depths: [u8; 9]) {

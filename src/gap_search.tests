@@ -116,8 +116,8 @@ test "a wider gap raises the pull-in voltage, however steep the profile" (depths
   var previous = 0.0
 
   // Doubling the gap changes how many parts a slope is cut into, so this crosses such a change.
-  for step in 0..=100 {
-    capsule.gap_um = 5.0 + F64(step) / 20.0
+  for step in 0..=500 {
+    capsule.gap_um = 5.0 + F64(step) / 100.0
     pull_in = branch.turning_point(capsule.rings(10)).voltage()
     expect pull_in > previous
     previous = pull_in
