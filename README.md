@@ -67,19 +67,32 @@ Closer to pull-in, the errors in the last column grow: the example's sensitivity
 
 ## What's proved, and what isn't
 
+The proofs start from the design as it was read, and stop at the values that are handed to a report.
+"Pull-in voltage" below means the one that the solver computes.
+
 Proved:
-- An operating point, and so a sensitivity, is only given for a bias below the computed pull-in voltage.
-- The corners hold every choice of low or high for the varied quantities, each exactly once.
-- A capsule passes only if its computed pull-in voltage is above the bias and meets the margin.
-- At a recommended gap every corner passes. At 0.01 µm less, one fails or has no gap left.
+- A report has a sensitivity only for a bias below the pull-in voltage. A bias that's two billionths
+  or more below it gets an operating point, unless the solver fails.
+- A list of corners holds every choice of low or high for the varied quantities, each exactly once.
+- In a corner, each varied quantity is moved by your `minus` or `plus`. That includes every circle of
+  holes and every depth of the profile. Everything else is as drawn.
+- A corner's pull-in voltage is solved from its own capsule. It passes just when that keeps the margin
+  over its own bias, and the foil doesn't collapse.
+- At a recommended gap every corner passes, and the corners shown with it are your design's at that
+  gap. At 0.01 µm less, one fails or has no gap left.
+- Every command divides every foil by the count that `--rings` gives.
+- Every circle of holes is checked against the backplate's edge, itself and each other circle. The
+  formulas for whether holes touch are only tested.
+- No report is written after a design is refused or the solver fails, and a solver failure exits with 3.
 
 Checked on every call: an operating point's shape has to pass the stability test. It's proved that
 none can skip that test. That the test is right is only tested.
 
 Only tested:
-- The physics. Pull-in, shape, capacitance and sensitivity are compared with closed forms, with the
-  known turning point of a plain disc, and with a separate slow solver on generated capsules. They
-  haven't been compared with a measured microphone.
-- That a corner's choices become the right dimensions.
-- That no gap further below the recommended one passes.
-- Reading the design, refusing one that can't be built, and printing the answers.
+- The physics, and the division into rings with its accuracy. Pull-in, shape, capacitance and
+  sensitivity are compared with closed forms, with the known turning point of a plain disc, and with
+  a separate slow solver on generated capsules. They haven't been compared with a measured microphone.
+- That a wider gap raises the pull-in voltage. The search relies on this to say that no gap further
+  below the recommended one passes, and that none does if the foil's radius won't.
+- Reading the design, applying `--bias` and `--gap`, and the other reasons to refuse a design.
+- The curve's rows, the caution, the printed text and the other exit codes.
