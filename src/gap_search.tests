@@ -26,12 +26,29 @@ test "a plain disc gets the closed form's gap, rounded up" {
 test "in the plain solver, the weakest capsule holds its margin at the recommended gap" (
   sketch: Sketch,
 ) {
+  expect_weakest_holds(sketch)
+}
+
+test "the weakest capsule holds its margin just 5 µm over the tip of a cone" {
+  expect_weakest_holds(Sketch {
+    tension: 57,
+    gap: 0,
+    plate: 0,
+    depths: [0, 217, 57, 140],
+    holes: 62,
+    has_center_hole: false,
+  })
+}
+
+fn expect_weakest_holds(sketch: Sketch) {
   var weakest = sketch.capsule()
   gap = smallest(at_200_volts(weakest.tension_n_per_m, weakest.backplate), 60)
     else panic("200 V is modest")
   weakest.tension_n_per_m -= 300.0
   weakest.gap_um = F64(gap) / 100.0 - 1.0
-  expect Grid(weakest).relax(0.998 * 260.0) is not none
+
+  // The gap can be far narrower than a Sketch's own, and then the usual grid is too coarse.
+  expect Grid(weakest, nodes: 2400).relax(0.998 * 260.0) is not none
 }
 
 test "no smaller gap passes, and every larger one does" (sketch: Sketch, other: u16) {

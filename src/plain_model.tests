@@ -4,13 +4,13 @@
 import math { tau }
 import ./capsule { Capsule }
 
-const nodes = 150  // The backplates that a Sketch makes end on a node.
 const air = 8.8541878e-12 * 1.00059
 
 pub type Grid { spacing: F64, tension: F64, gaps: List<F64>, metal: List<F64> }
 
-// Cell i lies between nodes i and i + 1.
-pub fn Grid.new(capsule: Capsule) -> Grid {
+// Cell i lies between nodes i and i + 1. With a multiple of 150, a Sketch's backplate ends on a
+// node.
+pub fn Grid.new(capsule: Capsule, nodes: Size = 150) -> Grid {
   spacing_mm = capsule.foil_radius_mm / F64(nodes)
   middles = List.filled_by(nodes, i => (F64(i) + 0.5) * spacing_mm)
   Grid {
@@ -51,6 +51,7 @@ pub data Rest { center: F64, capacitance: F64, swept_volume: F64 }
 
 // Where the foil comes to rest, or none if it meets the backplate.
 pub fn Grid.relax(self, voltage: F64, pressure: F64 = 0.0) -> Rest? {
+  nodes = @gaps.size
   var sag = List.filled(nodes + 1, 0.0)
   loop {
     var force = 0.0, capacitance = 0.0, swept_volume = 0.0, drops = List<F64>()
