@@ -129,7 +129,7 @@ fn complain(exit: Exit, message: Str) -> u8 {
 fn main() -> u8 {
   // A design that can't be built or solved gets no figures.
   claim before io.with_stdout(_) { run returned _ }
-  claim if (run failed Unsolved) { result == 3 }
+  claim if result != 3 { run never failed Unsolved }
 
   options = cli.read<Options>("pullin") catch e { return cli.report(e) }
   answer = run(options) catch failure {

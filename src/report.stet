@@ -82,10 +82,8 @@ pub fn corner_list(drawn: Design, solved: [Corner]) -> Text {
 
   worst = solved.find_min_by(corner => corner.trial.kept_percent(corner.pull_in))
     else panic("there's always a corner")
-  fringing_error = solved
-      .map(corner => corner.trial.capsule.fringing_error())
-      .max_by(error => error)
-    else panic("there's always a corner")
+  fringing_errors = solved.map(corner => corner.trial.capsule.fringing_error())
+  fringing_error = fringing_errors.max_by(error => error) else panic("there's always a corner")
   passing = solved.count(corner => corner.passes())
   unicode.format_table(rows, alignments)
     + "\nCorners that keep a margin of {drawn.margin_percent}% at a gap of {drawn.gap_um} µm: "
