@@ -93,6 +93,14 @@ test "a peak that's drilled away plays no part, even if the hole is off center" 
   expect solve(peaked, 200.0, 200).pull_in == solve(level, 200.0, 200).pull_in
 }
 
+test "a bias that draws the foil onto the tip of a needle gets no operating point" {
+  needle = profiled([(0.0, 0.0), (0.001, 100.0)])
+
+  // The floor around it draws the center down to the tip, 20 µm away, at 5,430.5 V.
+  expect point_at(needle, 5425.0).shape.center().is_near(19.95e-6, 0.05e-6)
+  expect solve(needle, 5435.0, each(10, 200)).point is none
+}
+
 // The errors fall as the square of the count, so 4,000 rings stand for the exact answer.
 fn expect_accuracy(capsule: Capsule, pull_in_percent: F64, others_percent: F64) {
   exact_pull_in = branch.turning_point(capsule.rings(4000)).voltage()
