@@ -19,7 +19,7 @@ pub type OperatingPoint {
   pub readonly capacitance: F64,
   pub readonly sensitivity: F64,  // In V/Pa.
 }
-  claim @shape.is_stable()
+  claim @shape.is_stable() and branch.narrowest_gap(@rings, @shape) > 0.0
 
 pub fn solve(capsule: Capsule, bias: F64, ring_count: RingCount) -> Solution {
   claim if succeeds and result.point is not none { bias < result.pull_in }

@@ -101,6 +101,41 @@ test "a bias that draws the foil onto the tip of a needle gets no operating poin
   expect solve(needle, 5435.0, each(10, 200)).point is none
 }
 
+// A peak at the center is a needle, and anywhere else it's a knife edge.
+data Peak { tenths_mm: u8?, sharpness: u8, floor_um: u8 }
+
+fn Peak.radius_mm(self) -> F64 {
+  @tenths_mm.map(tenths => F64(1 + tenths % 40) / 10.0) else 0.0
+}
+
+fn Peak.capsule(self) -> Capsule {
+  (radius, floor) = (@radius_mm(), 10.0 + F64(@floor_um))
+  width = 0.1 / (2.0).powi(Int(@sharpness % 20))
+  if radius == 0.0 { return profiled([(0.0, 0.0), (width, floor)]) }
+  profiled([(radius - width, floor), (radius, 0.0), (radius + width, floor)])
+}
+
+fn OperatingPoint.deflection_at(self, radius: F64) -> F64 {
+  next = @rings.partition_point(ring => ring.radius < radius)
+  if next == 0 { return @shape.center() }
+  (inner, outer) = (@shape.deflections[next - 1].value, @shape.deflections[next].value)
+  share = (radius - @rings[next - 1].radius) / (@rings[next].radius - @rings[next - 1].radius)
+  inner + share * (outer - inner)
+}
+
+test "an offered foil clears the highest peak, by no less than its narrowest gap" (peak: Peak) {
+  capsule = peak.capsule()
+  for ring_count in [10, 200] {
+    pull_in = solve(capsule, 1.0, ring_count).pull_in
+    for share in [0.9, 0.999, 0.999999998] {
+      point = point_at(capsule, share * pull_in, ring_count)
+      left = 20e-6 - point.deflection_at(peak.radius_mm() * 1e-3)
+      expect left > 0.0
+      expect 0.0 < branch.narrowest_gap(point.rings, point.shape) < left + 1e-15
+    }
+  }
+}
+
 // The errors fall as the square of the count, so 4,000 rings stand for the exact answer.
 fn expect_accuracy(capsule: Capsule, pull_in_percent: F64, others_percent: F64) {
   exact_pull_in = branch.turning_point(capsule.rings(4000)).voltage()
