@@ -6,7 +6,7 @@
 - **Does the field at the edges of holes matter?** It's left out, as the spec only balances tension against attraction ring by ring. That puts the pull-in voltage a little too high, so a report carries a caution where the estimate reaches 2%. The caution changes no verdict.
 
 ## Rules that must always hold
-1. I'm only ever offered an operating point on the stable branch.
+1. I'm only ever offered an operating point on the stable branch, with the foil clear of the metal.
 2. A voltage at or beyond collapse gets no sensitivity figure.
 3. Every combination of my tolerance extremes appears exactly once.
 4. A gap is recommended only if every combination keeps my voltage margin.
@@ -16,6 +16,7 @@
 ## Other rules
 - Gaps are recommended in steps of 0.01 µm, up to the foil's radius. The design's own gap plays no part, and the gap's tolerance keeps its size in microns. A tolerance that would close all of those gaps is refused.
 - A bias within a billionth of the pull-in voltage counts as collapse, even if the margin is 0.
+- A foil that would touch a sharp peak before the turning point collapses there, and that's its pull-in voltage.
 - A corner's margin is measured against that corner's own bias.
 - Reports round pull-in voltages and margins down.
 - The caution on a list of corners gives the largest estimate among them. CSV output carries none.
@@ -25,4 +26,4 @@
 - A profile may reach past the backplate's radius, which cuts it off.
 - An unknown name in the design is refused.
 - Sizes, tension and bias run from 0.000001 to 1,000,000 in their units, which keeps the arithmetic in range. `--rings` runs from 10 to 100,000.
-- `curve` includes the unstable branch, labeled as such, until the narrowest gap is a quarter of what it was at the turn.
+- `curve` includes the unstable branch, labeled as such, until the narrowest gap is a quarter of what it was at the turn, or the foil meets the metal. Its last stable row is the pull-in voltage itself, to the nearest 8 digits, and isn't an operating point.

@@ -85,8 +85,8 @@ Proved:
   formulas for whether holes touch are only tested.
 - No report is written after a design is refused or the solver fails, and a solver failure exits with 3.
 
-Checked on every call: an operating point's shape has to pass the stability test. It's proved that
-none can skip that test. That the test is right is only tested.
+Checked on every call: an operating point's shape has to pass the stability test and be clear of the
+metal. It's proved that none can skip those checks. That they're right is only tested.
 
 Only tested:
 - The physics, and the division into rings with its accuracy. Pull-in, shape, capacitance and

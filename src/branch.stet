@@ -19,28 +19,34 @@ const max_steps = 10_000
 // The solver lost the solution, so nothing is known about the capsule.
 pub data Unsolved {}
 
-// The last stable shape, whose voltage is the pull-in voltage.
+// Whether a shape is on the stable branch, which ends at the turn or where the foil meets the
+// metal. A ring is only pulled at its middle, so it can reach a sharp peak before the turn.
+pub fn is_viable(rings: [Ring], shape: Shape) -> Bool {
+  shape.is_stable() and narrowest_gap(rings, shape) > 0.0
+}
+
+// The last shape on the stable branch, whose voltage is the pull-in voltage.
 pub fn turning_point(rings: [Ring]) -> Shape {
-  claim if succeeds { result.is_stable() }
+  claim if succeeds { is_viable(rings, result) }
 
   climb(rings, F64.infinity())
 }
 
 // The stable shape at a voltage that is below pull-in.
 pub fn shape_at(rings: [Ring], voltage: F64) -> Shape {
-  claim if succeeds { result.is_stable() }
+  claim if succeeds { is_viable(rings, result) }
 
   drive = voltage * voltage
   below = climb(rings, drive)
   shape = settle(rings, below.center(), drive, :drive) else fail Unsolved {}
-  if not shape.is_stable() { fail Unsolved {} }
+  if not is_viable(rings, shape) { fail Unsolved {} }
   shape
 }
 
 pub data CurvePoint { voltage: F64, center: F64, narrowest_gap: F64, is_stable: Bool }
 
 // The points from the flat foil to the turning point, and on down the unstable branch until the
-// narrowest gap is a quarter of what it was at the turn.
+// narrowest gap is a quarter of what it was at the turn, or the foil meets the metal.
 pub fn curve(rings: [Ring]) -> List<CurvePoint> {
   turn = turning_point(rings)
   last_gap = narrowest_gap(rings, turn) / 4.0
@@ -49,14 +55,16 @@ pub fn curve(rings: [Ring]) -> List<CurvePoint> {
     // Deflection starts as the voltage squared, so strides that grow keep the voltages evenly
     // spaced.
     next = step(rings, shape, curve_stride * min(F64(2 * taken + 1) / 50.0, 1.0))
-    if shape.is_stable() and not next.is_stable() { points.push(curve_point(rings, turn)) }
+    if shape.is_stable() and not is_viable(rings, next) { points.push(curve_point(rings, turn)) }
+    gap = narrowest_gap(rings, next)
+    if gap <= 0.0 { return points }
 
     // A step can happen to land on the turn, which has its own point.
     if not next.drive.is_near(turn.drive, 1e-9 * turn.drive) {
       points.push(curve_point(rings, next))
     }
 
-    if narrowest_gap(rings, next) < last_gap { return points }
+    if gap < last_gap { return points }
     shape = next
   }
 
@@ -84,9 +92,7 @@ pub fn narrowest_gap(rings: [Ring], shape: Shape) -> F64 {
       electrode.outer_gap - edge_deflection(rings, shape, i + 1),
     )
 
-    // A ring is only pulled at its middle. So just before pull-in, a knife edge could seem to
-    // pierce the foil, although a real one snaps before it touches.
-    narrowest = min(narrowest, at_edge.clamp(at_middle / 2.0, at_middle))
+    narrowest = min(narrowest, min(at_middle, at_edge))
   }
 
   narrowest
@@ -104,13 +110,13 @@ fn flat(rings: [Ring]) -> Shape { settle(rings, 0.0, 0.0, :drive) else fail Unso
 
 // Climbs the stable branch until it ends, or the drive would pass the limit.
 fn climb(rings: [Ring], max_drive: F64) -> Shape {
-  claim if succeeds { result.is_stable() }
+  claim if succeeds { is_viable(rings, result) }
 
   var shape = flat(rings), stride = longest_stride
-  if not shape.is_stable() { fail Unsolved {} }
+  if not is_viable(rings, shape) { fail Unsolved {} }
   for _ in 0..max_steps {
     next = step(rings, shape, stride)
-    if next.is_stable() and next.drive <= max_drive { shape = next } else { stride /= 2.0 }
+    if next.drive <= max_drive and is_viable(rings, next) { shape = next } else { stride /= 2.0 }
     if stride < shortest_stride { return shape }
   }
 

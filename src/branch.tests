@@ -85,7 +85,7 @@ test "the branch is followed where the center moves back" {
 
 test "the turn is followed on a knife edge, a needle, and a wall as steep as can be written" {
   expect_one_turn(profiled([(2.0, 1e3), (2.001, 0.0), (2.002, 1e3)]).rings(50))
-  expect_one_turn(profiled([(0.0, 0.0), (0.01, 1e6)]).rings(50))
+  expect_one_turn(profiled([(0.0, 0.0), (0.5, 1e6)]).rings(50))
   expect_one_turn(profiled([(2.0, 100.0), ((2.0).nextafter(3.0), 0.0)]).rings(50))
 }
 
@@ -117,6 +117,16 @@ test "with no voltage, the narrowest gap is the drawn one, wherever the plate is
 test "the narrowest gap stays open over a knife edge" {
   rings = profiled([(2.0, 1e3), (2.001, 0.0), (2.002, 1e3)]).rings(each(10, 50))
   expect curve(rings).all(point => point.narrowest_gap > 0.0)
+}
+
+test "the curve ends where the foil reaches the tip of a needle" {
+  rings = profiled([(0.0, 0.0), each((0.001, 100.0), (0.01, 1e6))]).rings(each(10, 50, 200))
+  points = curve(rings)
+  expect points.all(point => point.is_stable and point.narrowest_gap > 0.0)
+  expect every i in 1..points.size { points[i - 1].voltage < points[i].voltage }
+  expect points.last() is some(last)
+    and last.voltage == turning_point(rings).voltage()
+    and last.center.is_near(20e-6, 1e-11)
 }
 
 test "where the plate is highest at the rim, the foil never narrows the gap there" {
