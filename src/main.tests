@@ -312,3 +312,15 @@ test "solve rounds a near miss down, so that it doesn't look like a pass" with s
       == ["Pull-in voltage    566.41 V", "Margin             49.99% (50% required)"]
   })
 }
+
+test "the caution is the same however a small backplate is drawn" with scenarios {
+  step = `"profile": [{"radius_mm": 1, "depth_um": 0}, {"radius_mm": 1.001, "depth_um": 5000}]`
+  with_tool(
+    () => for plate in ["1", "4.5, {step}", "1.01, {step}"] {
+      input = disc.replace(`"radius_mm": 4.5 }`, "\"radius_mm\": {plate} }")
+      for command in ["solve", "corners"] {
+        expect run_command("{command} - --gap 50", input).stdout.contains("roughly 3% too high")
+      }
+    }
+  )
+}
