@@ -52,7 +52,8 @@ Each ring is pulled as a parallel plate by the metal that the holes leave under 
 open-circuit at constant charge, above the vent's cutoff and below resonance.
 
 The field at the metal's edges is left out, which puts pull-in a little high: by about 0.8% for the
-example. A report carries a caution if that estimate reaches 2%.
+example. The estimate counts the backplate's edge, its holes, and its steps and slopes. A report
+carries a caution if it reaches 2%.
 
 The default of 200 rings comes this close to 4,000, in tests at 30% and 90% of the pull-in voltage:
 

@@ -1,4 +1,4 @@
-import ./backplate { HoleCircle, ProfilePoint }
+import ./backplate { ProfilePoint }
 import ./samples { Sketch, plain_disc, profiled }
 
 test "the rings cover the foil, and their electrodes cover the metal" (sketch: Sketch) {
@@ -26,14 +26,16 @@ test "a backplate can be as wide as the foil, and no wider" {
     == "the backplate is wider than the foil"
 }
 
+fn Capsule.fringing(self) -> F64 { @fringing_error(@rings(200)) }
+
 test "fringing is nothing for a plain disc, and fills in holes that are narrower than the gap" {
   var capsule = plain_disc()
-  expect capsule.fringing_error().is_near(0.0, 1e-15)
+  expect capsule.fringing().is_near(0.0, 1e-15)
 
   // These take a hundredth of the plate.
   capsule.gap_um = 200.0
   capsule.backplate.holes = [HoleCircle { circle_radius_mm: 3.0, count: 81, diameter_mm: 0.1 }]
-  expect capsule.fringing_error().is_near((1.0 / 0.99).sqrt() - 1.0, 1e-12)
+  expect capsule.fringing().is_near((1.0 / 0.99).sqrt() - 1.0, 1e-12)
 }
 
 test "fringing counts every circle of holes" {
@@ -42,11 +44,11 @@ test "fringing counts every circle of holes" {
     capsule.backplate.holes.push(HoleCircle { circle_radius_mm, count: 81, diameter_mm: 0.1 })
   }
 
-  expect capsule.fringing_error().is_near((1.0 / 0.97).sqrt() - 1.0, 1e-12)
+  expect capsule.fringing().is_near((1.0 / 0.97).sqrt() - 1.0, 1e-12)
 
   // At this gap the field reaches halfway to each hole's center, and leaves a quarter of it open.
   capsule.gap_um = 25.0 * pi / 2.0
-  expect capsule.fringing_error().is_near(((1.0 - 0.03 / 4.0) / 0.97).sqrt() - 1.0, 1e-12)
+  expect capsule.fringing().is_near(((1.0 - 0.03 / 4.0) / 0.97).sqrt() - 1.0, 1e-12)
 }
 
 test "fringing is the same whether the plate ends or drops far away" (sketch: Sketch, skirt: u8) {
@@ -59,7 +61,7 @@ test "fringing is the same whether the plate ends or drops far away" (sketch: Sk
     ProfilePoint { ..last, radius_mm: 3.4 },
     ProfilePoint { radius_mm: 3.401, depth_um: 20_000.0 },
   ]
-  expect dropped.fringing_error().is_near(ended.fringing_error(), 3e-4)
+  expect dropped.fringing().is_near(ended.fringing(), 3e-4)
 }
 
 test "fringing owes nothing to depth that's drilled away" (depth: u16, gap: u8) {
@@ -68,7 +70,7 @@ test "fringing owes nothing to depth that's drilled away" (depth: u16, gap: u8) 
   (drilled.gap_um, level.gap_um) = (1.0 + F64(gap), 1.0 + F64(gap))
   drilled.backplate.holes = [hole]
   level.backplate.holes = [hole]
-  expect drilled.fringing_error().is_near(level.fringing_error(), 1e-12)
+  expect drilled.fringing().is_near(level.fringing(), 1e-12)
 }
 
 // These errors come from solving Laplace's equation on a grid of 1.25 µm, under a flat foil.
@@ -83,7 +85,7 @@ test "fringing at a step or a bevel is close to that of the full field" {
   boss.gap_um = 50.0
   boss.foil_radius_mm = 1.5
   boss.backplate.radius_mm = 1.5
-  expect boss.fringing_error().is_near(error, 0.0025)
+  expect boss.fringing().is_near(error, 0.0025)
 }
 
 test "no ring straddles a point of a long profile, and each has nearly one gap" (depths: [u8; 9]) {

@@ -12,6 +12,7 @@ pub data Corner {
   extremes: List<Extreme>,  // One for each varied quantity.
   trial: Trial,
   pull_in: F64,
+  fringing_error: F64,
   response: Response?,  // This is none if the foil collapses.
 }
 
@@ -64,7 +65,13 @@ pub fn solve(drawn: Design, choice: [Extreme], ring_count: RingCount) -> Corner 
     sensitivity: point.sensitivity,
   })
 
-  Corner { extremes: choice, trial, pull_in: solved.pull_in, response }
+  Corner {
+    extremes: choice,
+    trial,
+    pull_in: solved.pull_in,
+    fringing_error: solved.fringing_error,
+    response,
+  }
 }
 
 // Refuses a design unless all of its corners can be built.

@@ -207,10 +207,10 @@ test "a gap that's wide beside the holes gets a caution" with scenarios {
 
 test "the caution comes as soon as any corner would get it by itself" with scenarios {
   with_tool(() => {
-    expect not run_command("solve mic.json --gap 55").stdout.contains("Caution")
-    expect not run_command("corners mic.json --gap 54.5").stdout.contains("Caution")
-    expect run_command("solve mic.json --gap 56").stdout.contains("roughly 2% too high")
-    expect run_command("corners mic.json --gap 55.5").stdout.contains("roughly 2% too high")
+    expect not run_command("solve mic.json --gap 54.5").stdout.contains("Caution")
+    expect not run_command("corners mic.json --gap 54").stdout.contains("Caution")
+    expect run_command("solve mic.json --gap 55").stdout.contains("roughly 2% too high")
+    expect run_command("corners mic.json --gap 54.5").stdout.contains("roughly 2% too high")
   })
 }
 

@@ -10,7 +10,7 @@ const bulk_modulus = 1.4 * 101_325.0
 const pull_in_uncertainty = 1e-9
 
 // A capsule that collapses has no operating point, and so no sensitivity.
-pub data Solution { pull_in: F64, point: OperatingPoint? }
+pub data Solution { pull_in: F64, fringing_error: F64, point: OperatingPoint? }
 
 pub type OperatingPoint {
   pub readonly rings: List<Ring>,
@@ -30,7 +30,8 @@ pub fn solve(capsule: Capsule, bias: F64, ring_count: RingCount) -> Solution {
 
   rings = capsule.rings(ring_count)
   pull_in = branch.turning_point(rings).voltage()
-  if not holds(pull_in, bias) { return Solution { pull_in, point: none } }
+  fringing_error = capsule.fringing_error(rings)
+  if not holds(pull_in, bias) { return Solution { pull_in, fringing_error, point: none } }
 
   shape = branch.shape_at(rings, bias)
   point = OperatingPoint {
@@ -43,7 +44,7 @@ pub fn solve(capsule: Capsule, bias: F64, ring_count: RingCount) -> Solution {
     shape,
   }
 
-  Solution { pull_in, point }
+  Solution { pull_in, fringing_error, point }
 }
 
 // Whether the foil stays off the backplate at this bias.

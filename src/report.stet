@@ -17,14 +17,13 @@ pub fn solution(trial: Trial, solved: Solution) -> Text {
     ["Margin", margin],
     ["Verdict", "{trial.verdict(solved.pull_in).label}, at nominal dimensions"],
   ]
-  fringing_error = trial.capsule.fringing_error()
   point = solved.point
     else return unicode.format_table(rows, [])
       + "\nThe foil snaps against the backplate at this bias, so there's no operating point.\n"
-      + caution(fringing_error)
+      + caution(solved.fringing_error)
 
   rows.append(point_rows(point))
-  "{unicode.format_table(rows, [])}\n{shape_table(trial, point)}{caution(fringing_error)}"
+  "{unicode.format_table(rows, [])}\n{shape_table(trial, point)}{caution(solved.fringing_error)}"
 }
 
 fn point_rows(point: OperatingPoint) -> List<List<Text>> {
@@ -82,7 +81,7 @@ pub fn corner_list(drawn: Design, solved: [Corner]) -> Text {
 
   worst = solved.find_min_by(corner => corner.trial.kept_percent(corner.pull_in))
     else panic("there's always a corner")
-  fringing_errors = solved.map(corner => corner.trial.capsule.fringing_error())
+  fringing_errors = solved.map(corner => corner.fringing_error)
   fringing_error = fringing_errors.max_by(error => error) else panic("there's always a corner")
   passing = solved.count(corner => corner.passes())
   unicode.format_table(rows, alignments)
@@ -111,7 +110,7 @@ fn corner_row(drawn: Design, number: Int, corner: Corner) -> List<Text> {
 
 fn caution(error: F64) -> Text {
   if error < fringing_worth_a_caution { return "" }
-  "\nCaution: the field at the edges of the holes and the backplate is left out.\n"
+  "\nCaution: the field at the backplate's edges, steps and holes is left out.\n"
     + "Here that may put the pull-in voltage roughly {(100.0 * error).to_fixed(0)}% too high.\n"
 }
 
