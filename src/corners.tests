@@ -156,3 +156,15 @@ test "a tolerance that closes the last circle's holes, or joins two circles, is 
     reason: "at the tolerances holes +0.75: holes[2] runs into holes[1] (first_hole_deg turns a circle of holes)",
   }
 }
+
+test "a tolerance on depths that all lie past the backplate's edge is refused" {
+  var drawn = Design {
+    ..half_inch(),
+    tolerances: Tolerances { profile_depth_percent: range(10.0, 10.0) },
+  }
+
+  drawn.backplate.profile = with_depths([0.0, 0.0, 5.0])
+  drawn.backplate.radius_mm = 1.5
+  drawn.backplate.holes = []
+  expect solve_all(drawn, 10) fails BadDesign { .. }
+}
