@@ -1,3 +1,4 @@
+import arrays
 import ./backplate { HoleCircle }
 import ./samples { half_inch }
 import ./tolerances { Tolerance, Tolerances }
@@ -168,3 +169,35 @@ test "a tolerance on depths that all lie past the backplate's edge is refused" {
   drawn.backplate.holes = []
   expect solve_all(drawn, 10) fails BadDesign { .. }
 }
+
+// The profile's points are at 0, 1.5 and 3 mm, and the metal may begin or end at any of them.
+test "a depth tolerance is accepted just when depth changes some corner's figures" (
+  is_deep: [Bool; 3],
+  plate: u8,
+  hole: u8,
+  varies: (Bool, Bool),
+) {
+  var drawn = Design { ..half_inch(), tolerances: Tolerances {} }
+  drawn.backplate.profile = with_depths(arrays.map(is_deep, deep => if deep { 4.0 } else { 0.0 }))
+  hole_mm = 0.75 * F64(hole % 5)
+  drawn.backplate.radius_mm = hole_mm + 0.75 + 0.375 * F64(plate % 3)
+  drawn.foil.radius_mm = 5.0
+  drawn.backplate.holes = []
+  if varies.0 { drawn.tolerances.backplate_radius_mm = range(0.25, 0.25) }
+  if hole_mm > 0.0 {
+    drawn.backplate.holes = [
+      HoleCircle { circle_radius_mm: 0.0, count: 1, diameter_mm: 2.0 * hole_mm },
+    ]
+    if varies.1 { drawn.tolerances.hole_diameter_mm = range(0.5, 0.5) }
+  }
+
+  var deeper = copy drawn
+  for edit point in deeper.backplate.profile { point.depth_um *= 2.0 }
+  depth_matters = pull_ins(deeper) != pull_ins(drawn)
+
+  drawn.tolerances.profile_depth_percent = range(0.0, 100.0)
+  expect (check_all(drawn) succeeds) == depth_matters
+  expect (solve_all(drawn, 10) succeeds) == depth_matters
+}
+
+fn pull_ins(drawn: Design) -> List<F64> { solve_all(drawn, 10).map(corner => corner.pull_in) }
