@@ -21,7 +21,7 @@
 - Reports round pull-in voltages and margins down.
 - The caution on a list of corners gives the largest estimate among them. CSV output carries none.
 - A tolerance of zero adds no corners. With no tolerances, the nominal capsule is the one corner.
-- All holes grow or shrink together, and all of the profile's depths scale together. A tolerance on holes or depths that aren't there is refused.
+- All holes grow or shrink together, and all of the profile's depths scale together. A tolerance on holes that aren't there is refused, and so is one on depths if no corner has any on its metal.
 - Holes may not touch each other or the backplate's edge. If any corner can't be built, `corners` and `gap` refuse the design.
 - A profile may reach past the backplate's radius, which cuts it off.
 - An unknown name in the design is refused.

@@ -47,6 +47,14 @@ pub fn Backplate.inner_radius_mm(self) -> F64 {
   hole.diameter_mm / 2.0 - hole.circle_radius_mm
 }
 
+// Whether any of the metal lies below depth 0. The profile may have depth where there's no metal.
+pub fn Backplate.has_depth(self) -> Bool {
+  inner_mm = @inner_radius_mm()
+  @depth_um(inner_mm) > 0.0
+    or @depth_um(@radius_mm) > 0.0
+    or @profile.any(point => inner_mm < point.radius_mm < @radius_mm and point.depth_um > 0.0)
+}
+
 // The area that the holes leave between two radii on the plate.
 pub fn Backplate.metal_area_mm2(self, inner_mm: F64, outer_mm: F64) -> F64 {
   open = @holes.sum(holes => holes.area_within(outer_mm) - holes.area_within(inner_mm))

@@ -43,7 +43,7 @@ pub fn solve_all(drawn: Design, ring_count: RingCount) -> List<Corner> {
     every corner in result { identical(corner, solve(drawn, corner.extremes, ring_count)) }
   }
 
-  check_drawing(drawn)
+  check_all(drawn)
   combinations(drawn.tolerances.varied().size).map(choice => solve(drawn, choice, ring_count))
 }
 
@@ -74,26 +74,24 @@ pub fn solve(drawn: Design, choice: [Extreme], ring_count: RingCount) -> Corner 
   }
 }
 
-// Refuses a design unless all of its corners can be built.
+// Refuses a design unless all of its corners can be built, and each tolerance has something to
+// vary. One that hasn't would list each capsule twice.
 pub fn check_all(drawn: Design) {
   claim if succeeds {
     every choice in combinations(drawn.tolerances.varied().size) { build(drawn, choice) succeeds }
   }
 
-  check_drawing(drawn)
-  for choice in combinations(drawn.tolerances.varied().size) { _ = build(drawn, choice) }
-}
-
-// Refuses what's wrong with the drawing itself, so that it isn't blamed on a corner. A tolerance
-// with nothing to vary would list each capsule twice.
-fn check_drawing(drawn: Design) {
-  plate = drawn.nominal().capsule.backplate
+  _ = drawn.nominal()  // What's wrong with the drawing itself isn't blamed on a corner.
   varied = drawn.tolerances.varied()
-  if varied.has(:profile_depth_percent) and plate.profile.all(point => point.depth_um == 0.0) {
-    fail BadDesign { reason: "profile_depth_percent has a tolerance, but the profile has no depth" }
+  trials = combinations(varied.size).map(choice => build(drawn, choice))
+  if varied.has(:profile_depth_percent)
+      and not trials.any(trial => trial.capsule.backplate.has_depth()) {
+    fail BadDesign {
+      reason: "profile_depth_percent has a tolerance, but the profile has no depth on the metal",
+    }
   }
 
-  if varied.has(:hole_diameter_mm) and plate.holes.is_empty() {
+  if varied.has(:hole_diameter_mm) and drawn.backplate.holes.is_empty() {
     fail BadDesign { reason: "hole_diameter_mm has a tolerance, but there are no holes" }
   }
 }

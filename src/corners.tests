@@ -122,7 +122,7 @@ test "a tolerance on something that the backplate lacks is refused" {
 
   drawn.backplate.profile = []
   expect solve_all(drawn, 10) fails BadDesign {
-    reason: "profile_depth_percent has a tolerance, but the profile has no depth",
+    reason: "profile_depth_percent has a tolerance, but the profile has no depth on the metal",
   }
 }
 
@@ -167,7 +167,9 @@ test "a tolerance on depths that all lie past the backplate's edge is refused" {
   drawn.backplate.profile = with_depths([0.0, 0.0, 5.0])
   drawn.backplate.radius_mm = 1.5
   drawn.backplate.holes = []
-  expect solve_all(drawn, 10) fails BadDesign { .. }
+  expect solve_all(drawn, 10) fails BadDesign {
+    reason: "profile_depth_percent has a tolerance, but the profile has no depth on the metal",
+  }
 }
 
 // The profile's points are at 0, 1.5 and 3 mm, and the metal may begin or end at any of them.
