@@ -203,3 +203,13 @@ test "a depth tolerance is accepted just when depth changes some corner's figure
 }
 
 fn pull_ins(drawn: Design) -> List<F64> { solve_all(drawn, 10).map(corner => corner.pull_in) }
+
+test "a foil can shrink to the backplate's radius, and a hole can't reach it" {
+  var drawn = Design { ..half_inch(), tolerances: Tolerances { foil_radius_mm: range(0.1, 0.0) } }
+  (drawn.foil.radius_mm, drawn.backplate.radius_mm) = (4.1, 4.0)
+  expect solve_all(drawn, 10).size == 2
+
+  drawn.backplate.radius_mm = 3.6
+  drawn.backplate.holes = [HoleCircle { circle_radius_mm: 3.3, count: 6, diameter_mm: 0.6 }]
+  expect solve_all(drawn, 10) fails BadDesign { reason: "holes[0] reaches the backplate's edge" }
+}
