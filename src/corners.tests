@@ -213,3 +213,40 @@ test "a foil can shrink to the backplate's radius, and a hole can't reach it" {
   drawn.backplate.holes = [HoleCircle { circle_radius_mm: 3.3, count: 6, diameter_mm: 0.6 }]
   expect solve_all(drawn, 10) fails BadDesign { reason: "holes[0] reaches the backplate's edge" }
 }
+
+// What a designer's file gives for a size that's written to the micron.
+fn mm(microns: Int) -> F64 { F64(microns) / 1000.0 }
+
+fn hole_at(radius: Int, diameter: Int) -> HoleCircle {
+  HoleCircle { circle_radius_mm: mm(radius), count: 1, diameter_mm: mm(diameter) }
+}
+
+fn on_plate(radius: Int, take holes: List<HoleCircle>) -> Design {
+  var drawn = Design { ..half_inch(), tolerances: Tolerances {} }
+  drawn.foil.radius_mm = 100.0
+  drawn.backplate.radius_mm = mm(radius)
+  drawn.backplate.holes = holes
+  drawn
+}
+
+test "a backplate fits the foil just when its decimals say so" (size: u16, shrink: u8, grow: u8) {
+  (plate, room) = (1 + Int(size), each(-1, 0, 1))
+  var drawn = on_plate(plate, [])
+  drawn.foil.radius_mm = mm(plate + Int(grow) + 1 + Int(shrink) + room)
+  drawn.tolerances.foil_radius_mm = range(mm(1 + Int(shrink)), 0.0)
+  drawn.tolerances.backplate_radius_mm = range(0.0, mm(Int(grow)))
+  expect (solve_all(drawn, 10) succeeds) == (room >= 0)
+}
+
+test "holes fit just when their decimals leave metal around them" (place: u16, a: u8, b: u8) {
+  (at, radius, other, room) = (600 + Int(place), 1 + Int(a), 2 + Int(b), each(-1, 0, 1))
+  hole = hole_at(at, 2 * radius)
+  by_the_edge = on_plate(at + radius + room, [hole])
+  by_another = on_plate(99_000, [hole, hole_at(at + radius + room + other, 2 * other)])
+  in_a_hexagon = on_plate(99_000, [HoleCircle { ..hole_at(other + room, other), count: 6 }])
+  var grown = on_plate(at + radius + other + room, [hole])
+  grown.tolerances.hole_diameter_mm = range(0.0, mm(2 * other))
+  for drawn in [by_the_edge, by_another, in_a_hexagon, grown] {
+    expect (check_all(drawn) succeeds) == (room > 0)
+  }
+}
