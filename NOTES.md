@@ -23,6 +23,7 @@
 - A tolerance of zero adds no corners. With no tolerances, the nominal capsule is the one corner.
 - All holes grow or shrink together, and all of the profile's depths scale together. A tolerance on holes that aren't there is refused, and so is one on depths if no corner has any on its metal.
 - Holes may not touch each other or the backplate's edge. If any corner can't be built, `corners` and `gap` refuse the design.
+- In checking that parts fit, sizes within a billionth of each other count as equal.
 - A profile may reach past the backplate's radius, which cuts it off.
 - An unknown name in the design is refused.
 - Sizes, tension and bias run from 0.000001 to 1,000,000 in their units, which keeps the arithmetic in range. `--rings` runs from 10 to 100,000.

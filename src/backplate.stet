@@ -1,7 +1,7 @@
 // The backplate's geometry: how deep its face lies, and how much of it the holes leave.
 import json { Json }
 import math { pi, tau }
-import ./amounts { NonNegative, Positive }
+import ./amounts { NonNegative, Positive, exceeds }
 
 pub data Backplate is Json {
   radius_mm: Positive,
@@ -89,7 +89,7 @@ pub fn Backplate.flaw(self) -> Text? {
   for i, holes in @holes {
     invariant every done in 0..i { @has_room(@holes[done], @holes[..done]) }
 
-    if holes.circle_radius_mm + holes.diameter_mm / 2.0 >= @radius_mm {
+    if not exceeds(@radius_mm, holes.circle_radius_mm + holes.diameter_mm / 2.0) {
       return "holes[{i}] reaches the backplate's edge"
     }
 
@@ -103,13 +103,13 @@ pub fn Backplate.flaw(self) -> Text? {
 }
 
 spec fn Backplate.has_room(self, holes: HoleCircle, others: [HoleCircle]) -> Bool {
-  holes.circle_radius_mm + holes.diameter_mm / 2.0 < @radius_mm
+  exceeds(@radius_mm, holes.circle_radius_mm + holes.diameter_mm / 2.0)
     and not holes.is_crowded()
     and every other in others { not other.runs_into(holes) }
 }
 
 fn HoleCircle.is_crowded(self) -> Bool {
-  @count > 1 and 2.0 * @circle_radius_mm * (pi / F64(@count)).sin() <= @diameter_mm
+  @count > 1 and not exceeds(2.0 * @circle_radius_mm * (pi / F64(@count)).sin(), @diameter_mm)
 }
 
 fn HoleCircle.runs_into(self, other: HoleCircle) -> Bool {
@@ -118,6 +118,6 @@ fn HoleCircle.runs_into(self, other: HoleCircle) -> Bool {
   offset = (@first_hole_deg - other.first_hole_deg).to_radians().floor_mod(period)
   nearest = min(offset, period - offset)
   along = 2.0 * (@circle_radius_mm * other.circle_radius_mm).sqrt() * (nearest / 2.0).sin()
-  along.hypot(@circle_radius_mm - other.circle_radius_mm)
-    <= (@diameter_mm + other.diameter_mm) / 2.0
+  apart = along.hypot(@circle_radius_mm - other.circle_radius_mm)
+  not exceeds(apart, (@diameter_mm + other.diameter_mm) / 2.0)
 }

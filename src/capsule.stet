@@ -1,6 +1,6 @@
 // One microphone capsule, as built, and its division into rings.
 import math { pi, tau }
-import ./amounts { NonNegative, Positive }
+import ./amounts { NonNegative, Positive, exceeds }
 import ./backplate { Backplate, HoleCircle }
 
 pub data Capsule {
@@ -14,14 +14,20 @@ pub data Capsule {
 
 // Says why the capsule can't be built, if it can't.
 pub fn Capsule.flaw(self) -> Text? {
-  if @backplate.radius_mm > @foil_radius_mm { return "the backplate is wider than the foil" }
+  if exceeds(@backplate.radius_mm, @foil_radius_mm) {
+    return "the backplate is wider than the foil"
+  }
+
   @backplate.flaw()
 }
+
+// Where the foil is clamped. A backplate of the same size may come out a hair wider by rounding.
+fn Capsule.rim_mm(self) -> F64 { max(@foil_radius_mm, @backplate.radius_mm) }
 
 // Roughly the share by which the pull-in voltage of these rings is too high, for leaving out the
 // field that spreads past the metal's edges. Each pull here is an area over the square of its gap.
 pub fn Capsule.fringing_error(self, rings: [Ring]) -> F64 {
-  var counted = 0.0, missed = @rim_fringe() + @backplate.holes.sum(holes => @hole_fringe(holes))
+  var counted = 0.0, missed = @edge_fringe() + @backplate.holes.sum(holes => @hole_fringe(holes))
   for ring in rings {
     metal = ring.electrode else continue
     pull = metal.area / (metal.inner_gap * metal.outer_gap)
@@ -38,10 +44,10 @@ pub fn Capsule.fringing_error(self, rings: [Ring]) -> F64 {
 // An edge pulls as if the metal reached this share of its gap further.
 const fringe_reach = 2.0 / pi
 
-fn Capsule.rim_fringe(self) -> F64 {
+fn Capsule.edge_fringe(self) -> F64 {
   plate_mm = @backplate.radius_mm
   gap_mm = @gap_um_at(plate_mm) * 1e-3
-  reached_mm = min(plate_mm + fringe_reach * gap_mm, @foil_radius_mm)
+  reached_mm = min(plate_mm + fringe_reach * gap_mm, @rim_mm())
   pi * (reached_mm.powi(2) - plate_mm.powi(2)) / gap_mm.powi(2)
 }
 
@@ -135,7 +141,7 @@ fn Capsule.breaks_mm(self) -> List<F64> {
     if inner < point.radius_mm < @backplate.radius_mm { breaks.push(point.radius_mm) }
   }
 
-  breaks.extend([@backplate.radius_mm, @foil_radius_mm])
+  breaks.extend([@backplate.radius_mm, @rim_mm()])
   breaks.dedup()
   breaks
 }
