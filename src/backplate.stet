@@ -113,11 +113,14 @@ fn HoleCircle.is_crowded(self) -> Bool {
 }
 
 fn HoleCircle.runs_into(self, other: HoleCircle) -> Bool {
+  touching = (@diameter_mm + other.diameter_mm) / 2.0
+  across = (@circle_radius_mm - other.circle_radius_mm).abs()
+  if exceeds(across, touching) { return false }  // Most pairs are settled here, which is quicker.
+
   // The angles from a hole of one circle to a hole of the other repeat with this period.
   period = tau * F64(@count.gcd(other.count)) / F64(@count * other.count)
   offset = (@first_hole_deg - other.first_hole_deg).to_radians().floor_mod(period)
   nearest = min(offset, period - offset)
   along = 2.0 * (@circle_radius_mm * other.circle_radius_mm).sqrt() * (nearest / 2.0).sin()
-  apart = along.hypot(@circle_radius_mm - other.circle_radius_mm)
-  not exceeds(apart, (@diameter_mm + other.diameter_mm) / 2.0)
+  not exceeds(along.hypot(across), touching)
 }
