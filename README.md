@@ -72,6 +72,7 @@ The proofs start from the design as it was read, and stop at the values that are
 "Pull-in voltage" below means the one that the solver computes.
 
 Proved:
+- What each command hands to its report is what the solver gives for your design and your bias.
 - A report has a sensitivity only for a bias below the pull-in voltage. A bias that's two billionths
   or more below it gets an operating point, unless the solver fails.
 - A list of corners holds every choice of low or high for the varied quantities, each exactly once.
@@ -82,8 +83,8 @@ Proved:
 - At a recommended gap every corner passes, and the corners shown with it are your design's at that
   gap. At 0.01 µm less, one fails or has no gap left.
 - Every command divides every foil by the count that `--rings` gives.
-- Every circle of holes is checked against the backplate's edge, itself and each other circle. The
-  formulas for whether holes touch are only tested.
+- The backplate is checked against the foil, and every circle of holes against the backplate's edge,
+  itself and each other circle. The formulas for whether parts fit are only tested.
 - No report is written after a design is refused or the solver fails, and a solver failure exits with 3.
 
 Checked on every call: an operating point's shape has to pass the stability test and be clear of the

@@ -14,6 +14,9 @@ pub data Capsule {
 
 // Says why the capsule can't be built, if it can't.
 pub fn Capsule.flaw(self) -> Text? {
+  claim (result is none)
+    == (@backplate.flaw() is none and not exceeds(@backplate.radius_mm, @foil_radius_mm))
+
   if exceeds(@backplate.radius_mm, @foil_radius_mm) {
     return "the backplate is wider than the foil"
   }

@@ -52,6 +52,10 @@ pub fn solve(drawn: Design, choice: [Extreme], ring_count: RingCount) -> Corner 
   claim if succeeds { identical(result.trial, redrawn(drawn, choice).nominal()) }
   claim if succeeds and result.response is not none { result.trial.bias_v < result.pull_in }
   claim if succeeds {
+    (result.response is not none) == operating.holds(result.pull_in, result.trial.bias_v)
+  }
+
+  claim if succeeds {
     identical(
       result.pull_in,
       operating.solve(result.trial.capsule, result.trial.bias_v, ring_count).pull_in,

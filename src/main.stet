@@ -76,6 +76,15 @@ fn run(options: Options) -> Answer {
   // Whatever the command, no foil is divided by any count but the one that was asked for.
   claim before capsule.Capsule.rings(_, count) { count == options.rings }
 
+  // An answer is always a command's own. Each of those claims that its figures are the design's.
+  claim if succeeds {
+    solve returned _
+      or shape returned _
+      or curve returned _
+      or list_corners returned _
+      or recommend_gap returned _
+  }
+
   match options.command {
     :solve(file) => solve(read_design(file, options), options.rings)
     :shape(file) => shape(read_design(file, options), options.rings)
@@ -86,31 +95,57 @@ fn run(options: Options) -> Answer {
 }
 
 fn solve(drawn: Design, ring_count: RingCount) -> Answer {
+  claim if succeeds { report.solution called }
+  claim before report.solution(shown, figures) {
+    identical(shown, drawn.nominal())
+      and identical(figures, operating.solve(shown.capsule, shown.bias_v, ring_count))
+  }
+
   trial = drawn.nominal()
   solved = operating.solve(trial.capsule, trial.bias_v, ring_count)
   Answer { text: report.solution(trial, solved), is_good: trial.verdict(solved.pull_in) == :passes }
 }
 
 fn shape(drawn: Design, ring_count: RingCount) -> Answer {
+  claim if succeeds { report.shape_csv called }
+  claim before report.shape_csv(shown, figures) {
+    identical(shown, drawn.nominal())
+      and operating.solve(shown.capsule, shown.bias_v, ring_count).point is some(solved)
+      and identical(figures, solved)
+  }
+
   trial = drawn.nominal()
   point = operating.solve(trial.capsule, trial.bias_v, ring_count).point else fail Collapsed {}
   Answer { text: report.shape_csv(trial, point), is_good: true }
 }
 
 fn curve(drawn: Design, ring_count: RingCount) -> Answer {
+  claim if succeeds { report.curve_csv called }
+  claim before report.curve_csv(figures) {
+    identical(figures, branch.curve(drawn.nominal().capsule.rings(ring_count)))
+  }
+
   rings = drawn.nominal().capsule.rings(ring_count)
   Answer { text: report.curve_csv(branch.curve(rings)), is_good: true }
 }
 
 fn list_corners(drawn: Design, ring_count: RingCount) -> Answer {
+  claim if succeeds { report.corner_list called }
+  claim before report.corner_list(shown, figures) {
+    identical(shown, drawn) and identical(figures, corners.solve_all(drawn, ring_count))
+  }
+
   solved = corners.solve_all(drawn, ring_count)
   Answer { text: report.corner_list(drawn, solved), is_good: solved.all(corner => corner.passes()) }
 }
 
 fn recommend_gap(drawn: Design, ring_count: RingCount) -> Answer {
-  claim before report.recommendation(shown, _) {
+  claim if succeeds { report.recommendation called or report.no_gap called }
+  claim before report.no_gap(_) { gap_search.smallest(drawn, ring_count) returns none }
+  claim before report.recommendation(shown, figures) {
     gap_search.smallest(drawn, ring_count) returns some(found)
       and identical(shown, Design { ..drawn, gap_um: F64(found) / 100.0 })
+      and identical(figures, corners.solve_all(shown, ring_count))
   }
 
   gap = gap_search.smallest(drawn, ring_count)
@@ -129,6 +164,7 @@ fn complain(exit: Exit, message: Str) -> u8 {
 fn main() -> u8 {
   // A design that can't be built or solved gets no figures.
   claim before io.with_stdout(_) { run returned _ }
+  claim never uses Stdout except [io.with_stdout, cli.read, cli.report]
   claim if result != 3 { run never failed Unsolved }
 
   options = cli.read<Options>("pullin") catch e { return cli.report(e) }
