@@ -4,6 +4,9 @@
 - **What is the voltage margin measured against?** Taken as the bias: a margin of 25% at 200 V asks for a pull-in voltage of at least 250 V.
 - **Which sensitivity is meant?** Taken as the open-circuit pressure sensitivity at constant charge, above the vent's cutoff and below resonance.
 - **Does the field at the edges of holes matter?** It's left out, as the spec only balances tension against attraction ring by ring. That puts the pull-in voltage a little too high, so a report carries a caution where the estimate reaches 2%. The caution changes no verdict.
+- **Should a recommended gap allow for the model's errors?** It doesn't, so the margin has to cover them. The example's 13.76 µm keeps 50.02% as solved, but about 49.2% with the fringing estimate taken off. The alternative is to take that estimate off before each verdict.
+- **Are patterns of a few large holes wanted?** They're accepted, and averaged around each ring as the spec says, which can put pull-in 5% too high with no caution. The alternatives are to caution against them or to refuse them.
+- **Should sparking limit the voltage?** It doesn't, as the spec names only collapse. Air can break down from about 330 V across gaps like these, which is below the example's pull-in voltage.
 
 ## Rules that must always hold
 1. I'm only ever offered an operating point on the stable branch, with the foil clear of the metal.

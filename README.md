@@ -26,7 +26,8 @@ snaps against it, and recommends the smallest gap that keeps your voltage margin
 is divided, and `-` reads the design from standard input.
 
 The exit code is 1 if `solve` or `corners` finds the margin missed, `gap` finds no gap, or `shape`
-finds the foil collapsed. It's 2 for bad input, and 3 if the solver or the output failed.
+finds the foil collapsed. It's 2 for bad input, and 3 if the solver or the output failed. A closed
+pipe ends it quietly, with 141.
 
 ## The design file
 
@@ -51,6 +52,11 @@ The foil is a membrane at constant tension, with no bending stiffness, in air at
 Each ring is pulled as a parallel plate by the metal that the holes leave under it. Sensitivity is
 open-circuit at constant charge, above the vent's cutoff and below resonance.
 
+A ring moves as one, so holes are averaged around it. That suits many small holes, but puts pull-in
+too high for a few large ones, with no caution. Against a separate solver in two dimensions, run by
+hand under the example's foil, it was 0.1% high for six holes of 1 mm, 1% for three of 2 mm and 5%
+for two of 3 mm.
+
 The field at the metal's edges is left out, which puts pull-in a little high: by about 0.8% for the
 example. The estimate counts the backplate's edge, its holes, and its steps and slopes. A report
 carries a caution if it reaches 2%.
@@ -64,7 +70,8 @@ The default of 200 rings comes this close to 4,000, in tests at 30% and 90% of t
 | A ridge 0.2 mm wide by the rim | 0.1% | 0.2% |
 
 Closer to pull-in, the errors in the last column grow: the example's sensitivity is 0.07% high at
-621.6 V. Raise `--rings` to check.
+621.6 V. A post much narrower than a ring can be off by a few percent, and so can any steep profile
+with only 10 rings. Raise `--rings` to check.
 
 ## What's proved, and what isn't
 
