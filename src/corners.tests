@@ -1,4 +1,3 @@
-import arrays
 import ./backplate { HoleCircle }
 import ./samples { half_inch }
 import ./tolerances { Tolerance, Tolerances }
@@ -180,7 +179,11 @@ test "a depth tolerance is accepted just when depth changes some corner's figure
   varies: (Bool, Bool),
 ) {
   var drawn = Design { ..half_inch(), tolerances: Tolerances {} }
-  drawn.backplate.profile = with_depths(arrays.map(is_deep, deep => if deep { 4.0 } else { 0.0 }))
+  drawn.backplate.profile = with_depths([4.0, 4.0, 4.0])
+  for i, deep in is_deep {
+    if not deep { drawn.backplate.profile[i].depth_um = 0.0 }
+  }
+
   hole_mm = 0.75 * F64(hole % 5)
   drawn.backplate.radius_mm = hole_mm + 0.75 + 0.375 * F64(plate % 3)
   drawn.foil.radius_mm = 5.0
