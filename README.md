@@ -61,6 +61,12 @@ The field at the metal's edges is left out, which puts pull-in a little high: by
 example. The estimate counts the backplate's edge, its holes, and its steps and slopes. A report
 carries a caution if it reaches 2%.
 
+No estimate is taken off a verdict or a recommended gap, so your margin has to cover the model's
+errors. To keep 50% with an estimate of 4%, ask for 56%, as 1.50 × 1.04 = 1.56.
+
+Sparking isn't checked. Air can break down from about 330 V across gaps like these, which is below
+the example's pull-in voltage.
+
 The default of 200 rings comes this close to 4,000, in tests at 30% and 90% of the pull-in voltage:
 
 | Backplate | Pull-in | Center deflection, narrowest gap, capacitance and sensitivity |

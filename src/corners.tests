@@ -97,6 +97,11 @@ test "a tolerance of zero adds no corners, and with none the nominal capsule is 
   expect solve_all(drawn, 10).map(corner => corner.trial) == [drawn.nominal()]
 }
 
+test "a tolerance above zero adds its corners, however small it is" {
+  drawn = Design { ..half_inch(), tolerances: Tolerances { gap_um: range(0.0, 1e-30) } }
+  expect solve_all(drawn, 10).size == 2
+}
+
 test "a corner that can't be built is refused, and not skipped" {
   expect solve_all(
     Design { ..half_inch(), tolerances: Tolerances { gap_um: range(21.0, 0.0) } },
