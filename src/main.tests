@@ -324,3 +324,86 @@ test "the caution is the same however a small backplate is drawn" with scenarios
     }
   )
 }
+
+fn run_with_no_margin(command: Str) -> CommandResult {
+  run_edited(command, `"margin_percent": 50`, `"margin_percent": 0`)
+}
+
+test "a recommended gap gets a caution if the field at the edges would collapse it" with scenarios {
+  stdout = """
+    #  tension   gap  bias  pull-in  margin  capacitance  sensitivity  verdict
+           N/m    µm     V        V                   pF        mV/Pa
+    1     -160    -1    -2   202.22   2.13%       39.903       27.425  passes
+    2     +160    -1    -2   212.73   7.44%       37.595       22.266  passes
+    3     -160  +0.5    -2   246.27  24.37%       30.363       18.874  passes
+    4     +160  +0.5    -2   259.07  30.84%       29.898       16.735  passes
+    5     -160    -1    +2   202.22   0.11%       42.474       32.296  passes
+    6     +160    -1    +2   212.73   5.31%       38.299       23.484  passes
+    7     -160  +0.5    +2   246.27  21.91%       30.578       19.473  passes
+    8     +160  +0.5    +2   259.07  28.25%       30.070       17.226  passes
+
+    Corners that keep a margin of 0% at a gap of 10.45 µm: 8 of 8.
+    The worst is number 5, with 0.11%.
+
+    Caution: the margin is too small to cover the field at the edges, so the foil may collapse.
+
+    Recommended gap: 10.45 µm
+
+    """
+  with_tool(() => { expect run_with_no_margin("gap") == CommandResult { stdout } })
+}
+
+test "a small margin that covers the field at the edges gets no caution" with scenarios {
+  stdout = """
+    Gap                21 µm
+    Bias               615 V
+    Pull-in voltage    621.70 V
+    Margin             1.09% (0% required)
+    Verdict            passes, at nominal dimensions
+    Center deflection  8.3316 µm
+    Narrowest gap      14.637 µm
+    Capacitance        18.963 pF (14.598 pF with no bias)
+    Sensitivity        40.851 mV/Pa (-27.78 dB re 1 V/Pa)
+
+    radius mm  deflection µm
+       0.0000         8.3316
+       0.4450         8.2091
+       0.8900         7.8443
+       1.3350         7.2493
+       1.7800         6.4678
+       2.2250         5.6402
+       2.6700         4.7379
+       3.1150         3.6556
+       3.5600         2.4072
+       4.0050         1.1371
+       4.4500         0.0000
+
+    """
+  with_tool(() => {
+    expect run_with_no_margin("solve --bias 615") == CommandResult { stdout }
+  })
+}
+
+test "a corner that isn't the worst can earn the margin's caution" with scenarios {
+  stdout = """
+    #  tension   gap  bias  pull-in  margin  capacitance  sensitivity  verdict
+           N/m    µm     V        V                   pF        mV/Pa
+    1     -160    -1    -2   565.47   0.43%       20.286       43.501  passes
+    2     +160    -1    -2   594.86   5.66%       18.668       32.187  passes
+    3     -160  +0.5    -2   626.24  11.23%       16.754       30.492  passes
+    4     +160  +0.5    -2   658.79  17.01%       16.328       26.362  passes
+    5     -160    -1    +2   565.47  -0.27%            -            -  collapses
+    6     +160    -1    +2   594.86   4.91%       18.800       32.912  passes
+    7     -160  +0.5    +2   626.24  10.44%       16.826       30.974  passes
+    8     +160  +0.5    +2   658.79  16.19%       16.379       26.708  passes
+
+    Corners that keep a margin of 0% at a gap of 21 µm: 7 of 8.
+    The worst is number 5, with -0.27%.
+
+    Caution: the margin is too small to cover the field at the edges, so the foil may collapse.
+
+    """
+  with_tool(() => {
+    expect run_with_no_margin("corners --bias 565") == CommandResult { exit_code: 1, stdout }
+  })
+}
