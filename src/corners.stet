@@ -62,6 +62,13 @@ pub fn solve(drawn: Design, choice: [Extreme], ring_count: RingCount) -> Corner 
     )
   }
 
+  claim if succeeds {
+    identical(
+      result.fringing_error,
+      operating.solve(result.trial.capsule, result.trial.bias_v, ring_count).fringing_error,
+    )
+  }
+
   trial = build(drawn, choice)
   solved = operating.solve(trial.capsule, trial.bias_v, ring_count)
   response = solved.point.map(point => Response {

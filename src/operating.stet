@@ -28,6 +28,10 @@ pub fn solve(capsule: Capsule, bias: F64, ring_count: RingCount) -> Solution {
     identical(result.pull_in, branch.turning_point(capsule.rings(ring_count)).voltage())
   }
 
+  claim if succeeds {
+    identical(result.fringing_error, capsule.fringing_error(capsule.rings(ring_count)))
+  }
+
   rings = capsule.rings(ring_count)
   pull_in = branch.turning_point(rings).voltage()
   fringing_error = capsule.fringing_error(rings)

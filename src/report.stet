@@ -8,7 +8,19 @@ import ./operating { OperatingPoint, Solution }
 
 const fringing_worth_a_caution = 0.02
 
+const margin_caution =
+  "\nCaution: the margin is too small to cover the field at the edges, so the foil may collapse.\n"
+
+// The verdict says that the foil holds, but the program's own estimate says that it wouldn't.
+spec fn is_in_doubt(trial: Trial, pull_in: F64, fringing_error: F64) -> Bool {
+  trial.verdict(pull_in) != :collapses and pull_in <= trial.bias_v * (1.0 + fringing_error)
+}
+
 pub fn solution(trial: Trial, solved: Solution) -> Text {
+  claim if is_in_doubt(trial, solved.pull_in, solved.fringing_error) {
+    result.contains(margin_caution)
+  }
+
   margin = "{kept(trial, solved.pull_in)} ({trial.margin_percent}% required)"
   var rows: List<List<Text>> = [
     ["Gap", "{trial.capsule.gap_um} µm"],
@@ -58,6 +70,10 @@ fn shape_table(trial: Trial, point: OperatingPoint) -> Text {
 }
 
 pub fn recommendation(chosen: Design, solved: [Corner]) -> Text {
+  claim if solved.any(corner => is_in_doubt(corner.trial, corner.pull_in, corner.fringing_error)) {
+    result.contains(margin_caution)
+  }
+
   "{corner_list(chosen, solved)}\nRecommended gap: {chosen.gap_um.to_fixed(2)} µm\n"
 }
 
@@ -66,6 +82,10 @@ pub fn no_gap(drawn: Design) -> Text {
 }
 
 pub fn corner_list(drawn: Design, solved: [Corner]) -> Text {
+  claim if solved.any(corner => is_in_doubt(corner.trial, corner.pull_in, corner.fringing_error)) {
+    result.contains(margin_caution)
+  }
+
   varied = drawn.tolerances.varied()
   var headings: List<Text> = ["#"], units: List<Text> = [""]
   for quantity in varied {
