@@ -10,6 +10,9 @@ None.
 4. A gap is recommended only if every combination keeps my voltage margin.
 5. No smaller gap than the recommended one would have done.
 6. The figures are those of the capsule that I described. If it can't be built or solved, I'm told so, and get no figures.
+7. If the program's own estimate says that a foil it solved as holding would collapse, my report says so, whichever corner it is.
+8. A report carries a caution just when one of its capsules earns it.
+9. A caution never changes a figure, a verdict, a recommended gap or an exit code.
 
 ## Other rules
 - The margin is measured against the bias, and a corner's against that corner's own bias.
@@ -22,7 +25,7 @@ None.
 - A bias within a billionth of the pull-in voltage counts as collapse, even if the margin is 0.
 - A foil that would touch a sharp peak before the turning point collapses there, and that's its pull-in voltage.
 - Reports round pull-in voltages and margins down.
-- The caution on a list of corners gives the largest estimate among them. CSV output carries none.
+- On a list of corners, the caution about the edges gives the largest estimate among them.
 - A tolerance of zero adds no corners, and one above zero adds them however small it is. With no tolerances, the nominal capsule is the one corner.
 - All holes grow or shrink together, and all of the profile's depths scale together. A tolerance on holes that aren't there is refused, and so is one on depths if no corner has any on its metal.
 - Holes may not touch each other or the backplate's edge. If any corner can't be built, `corners` and `gap` refuse the design.

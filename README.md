@@ -58,8 +58,7 @@ hand under the example's foil, it was 0.1% high for six holes of 1 mm, 1% for th
 for two of 3 mm.
 
 The field at the metal's edges is left out, which puts pull-in a little high: by about 0.8% for the
-example. The estimate counts the backplate's edge, its holes, and its steps and slopes. A report
-carries a caution if it reaches 2%.
+example. The estimate counts the backplate's edge, its holes, and its steps and slopes.
 
 No estimate is taken off a verdict or a recommended gap, so your margin has to cover the model's
 errors. To keep 50% with an estimate of 4%, ask for 56%, as 1.50 × 1.04 = 1.56.
@@ -79,10 +78,21 @@ Closer to pull-in, the errors in the last column grow: the example's sensitivity
 621.6 V. A post much narrower than a ring can be off by a few percent, and so can any steep profile
 with only 10 rings. Raise `--rings` to check.
 
+## Cautions
+
+| Caution | A capsule earns it if |
+|-|-|
+| The field at the edges is left out | Its estimate for that field reaches 2%. |
+| The margin is too small to cover that field | It doesn't collapse as solved, but its pull-in voltage is at most its bias × (1 + its estimate). The required margin plays no part. |
+
+`solve` judges the nominal capsule. `corners` and `gap` print a caution once if any listed corner
+earns it. They come in the table's order, and never change a figure, a verdict, a recommended gap or
+an exit code. CSV output and the answer that no gap will do carry none.
+
 ## What's proved, and what isn't
 
-The proofs start from the design as it was read, and stop at the values that are handed to a report.
-"Pull-in voltage" below means the one that the solver computes.
+The proofs start from the design as it was read, and stop at the values that are handed to a report,
+except where its text is named. "Pull-in voltage" below means the one that the solver computes.
 
 Proved:
 - What each command hands to its report is what the solver gives for your design and your bias.
@@ -95,6 +105,8 @@ Proved:
   over its own bias, and the foil doesn't collapse.
 - At a recommended gap every corner passes, and the corners shown with it are your design's at that
   gap. At 0.01 µm less, one fails or has no gap left.
+- If a capsule holds as solved but wouldn't by its own edge estimate, the text of its report has the
+  margin's caution, whichever corner it is. How good the estimate is, is only tested.
 - Every command divides every foil by the count that `--rings` gives.
 - The backplate is checked against the foil, and every circle of holes against the backplate's edge,
   itself and each other circle. The formulas for whether parts fit are only tested.
@@ -110,4 +122,5 @@ Only tested:
 - That a wider gap raises the pull-in voltage. The search relies on this to say that no gap further
   below the recommended one passes, and that none does if the foil's radius won't.
 - Reading the design, applying `--bias` and `--gap`, and the other reasons to refuse a design.
-- The curve's rows, the caution, the printed text and the other exit codes.
+- The caution from 2%, the order of cautions, and that none appears unearned.
+- The curve's rows, the rest of the printed text and the other exit codes.

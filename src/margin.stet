@@ -28,3 +28,8 @@ pub fn Trial.verdict(self, pull_in: F64) -> Verdict {
 
 // How far the pull-in voltage is above the bias.
 pub fn Trial.kept_percent(self, pull_in: F64) -> F64 { 100.0 * (pull_in / @bias_v - 1.0) }
+
+// Whether the foil holds as solved, but by no more than the estimate for the field at the edges.
+pub fn Trial.has_thin_margin(self, pull_in: F64, fringing_error: F64) -> Bool {
+  operating.holds(pull_in, @bias_v) and pull_in <= @bias_v * (1.0 + fringing_error)
+}

@@ -11,3 +11,8 @@ test "a margin that's exactly met passes, unless the foil would snap" {
   expect at_200_volts(0.0).verdict(each(200.0, 150.0, F64.nan())) == :collapses
   expect at_200_volts(0.0).kept_percent(250.0) == 25.0
 }
+
+test "a foil at the brink counts as collapsed, and not as having a thin margin" {
+  expect not at_200_volts(0.0).has_thin_margin(200.000_000_1, 0.01)
+  expect at_200_volts(0.0).has_thin_margin(200.000_001, 0.01)
+}

@@ -29,13 +29,17 @@ pub fn solution(trial: Trial, solved: Solution) -> Text {
     ["Margin", margin],
     ["Verdict", "{trial.verdict(solved.pull_in).label}, at nominal dimensions"],
   ]
+  earned = cautions(
+    solved.fringing_error,
+    has_thin_margin: trial.has_thin_margin(solved.pull_in, solved.fringing_error),
+  )
   point = solved.point
     else return unicode.format_table(rows, [])
       + "\nThe foil snaps against the backplate at this bias, so there's no operating point.\n"
-      + caution(solved.fringing_error)
+      + earned
 
   rows.append(point_rows(point))
-  "{unicode.format_table(rows, [])}\n{shape_table(trial, point)}{caution(solved.fringing_error)}"
+  "{unicode.format_table(rows, [])}\n{shape_table(trial, point)}{earned}"
 }
 
 fn point_rows(point: OperatingPoint) -> List<List<Text>> {
@@ -108,7 +112,7 @@ pub fn corner_list(drawn: Design, solved: [Corner]) -> Text {
     + "\nCorners that keep a margin of {drawn.margin_percent}% at a gap of {drawn.gap_um} µm: "
     + "{passing} of {solved.size}.\n"
     + "The worst is number {worst + 1}, with {kept(solved[worst].trial, solved[worst].pull_in)}.\n"
-    + caution(fringing_error)
+    + cautions(fringing_error, has_thin_margin: solved.any(corner => corner.has_thin_margin()))
 }
 
 fn corner_row(drawn: Design, number: Int, corner: Corner) -> List<Text> {
@@ -128,7 +132,13 @@ fn corner_row(drawn: Design, number: Int, corner: Corner) -> List<Text> {
   row
 }
 
-fn caution(error: F64) -> Text {
+fn cautions(fringing_error: F64, has_thin_margin: Bool) -> Text {
+  var text = fringing_caution(fringing_error)
+  if has_thin_margin { text.add(margin_caution) }
+  text
+}
+
+fn fringing_caution(error: F64) -> Text {
   if error < fringing_worth_a_caution { return "" }
   "\nCaution: the field at the backplate's edges, steps and holes is left out.\n"
     + "Here that may put the pull-in voltage roughly {(100.0 * error).to_fixed(0)}% too high.\n"
