@@ -407,3 +407,148 @@ test "a corner that isn't the worst can earn the margin's caution" with scenario
     expect run_with_no_margin("corners --bias 565") == CommandResult { exit_code: 1, stdout }
   })
 }
+
+const two_large_holes = """
+  \{
+    "foil": \{ "radius_mm": 4.45, "tension_n_per_m": 3160 }, "gap_um": 21,
+    "backplate": \{
+      "radius_mm": 3.6, "holes": [\{ "circle_radius_mm": 1.6, "count": 2, "diameter_mm": 3 }]
+    },
+    "bias_v": 200, "margin_percent": 50
+  }
+  """
+
+test "a gap that's recommended over large holes gets a caution" with scenarios {
+  stdout = """
+    #  pull-in  margin  capacitance  sensitivity  verdict
+             V                   pF        mV/Pa
+    1   300.19  50.09%       22.106       18.008  passes
+
+    Corners that keep a margin of 50% at a gap of 11.43 µm: 1 of 1.
+    The worst is number 1, with 50.09%.
+
+    Caution: holes this large may put the pull-in voltage several percent too high.
+
+    Recommended gap: 11.43 µm
+
+    """
+  with_tool(() => {
+    expect run_command("gap -", input: two_large_holes) == CommandResult { stdout }
+  })
+}
+
+test "large holes get their caution even if the foil collapses" with scenarios {
+  stdout = """
+    Gap              21 µm
+    Bias             900 V
+    Pull-in voltage  747.58 V
+    Margin           -16.94% (50% required)
+    Verdict          collapses, at nominal dimensions
+
+    The foil snaps against the backplate at this bias, so there's no operating point.
+
+    Caution: holes this large may put the pull-in voltage several percent too high.
+
+    """
+  with_tool(() => {
+    expect run_command("solve - --bias 900", input: two_large_holes)
+      == CommandResult { exit_code: 1, stdout }
+  })
+}
+
+test "the cautions come in the order of edges, margin and holes" with scenarios {
+  stdout = """
+    Gap                60 µm
+    Bias               3560 V
+    Pull-in voltage    3610.4 V
+    Margin             1.41% (50% required)
+    Verdict            too little margin, at nominal dimensions
+    Center deflection  21.785 µm
+    Narrowest gap      38.215 µm
+    Capacitance        5.1259 pF (3.9244 pF with no bias)
+    Sensitivity        85.064 mV/Pa (-21.41 dB re 1 V/Pa)
+
+    radius mm  deflection µm
+       0.0000         21.785
+       0.4450         21.479
+       0.8900         20.979
+       1.3350         20.203
+       1.7800         19.024
+       2.2250         17.324
+       2.6700         15.002
+       3.1150         11.948
+       3.5600          8.001
+       4.0050          3.780
+       4.4500          0.000
+
+    Caution: the field at the backplate's edges, steps and holes is left out.
+    Here that may put the pull-in voltage roughly 3% too high.
+
+    Caution: the margin is too small to cover the field at the edges, so the foil may collapse.
+
+    Caution: holes this large may put the pull-in voltage several percent too high.
+
+    """
+  with_tool(() => {
+    expect run_command("solve - --gap 60 --bias 3560", input: two_large_holes)
+      == CommandResult { exit_code: 1, stdout }
+  })
+}
+
+test "holes of half the radius are large only where the backplate shrinks" with scenarios {
+  input = """
+    \{
+      "foil": \{ "radius_mm": 4.45, "tension_n_per_m": 3160 }, "gap_um": 21,
+      "backplate": \{
+        "radius_mm": 3.6,
+        "holes": [
+          \{ "circle_radius_mm": 0, "count": 1, "diameter_mm": 2 },
+          \{ "circle_radius_mm": 2.4, "count": 3, "diameter_mm": 1.8 }
+        ]
+      },
+      "bias_v": 200, "margin_percent": 50,
+      "tolerances": \{ "backplate_radius_mm": \{ "minus": 0.02, "plus": 0.02 } }
+    }
+    """
+  nominal = """
+    Gap                21 µm
+    Bias               200 V
+    Pull-in voltage    652.39 V
+    Margin             226.19% (50% required)
+    Verdict            passes, at nominal dimensions
+    Center deflection  0.37514 µm
+    Narrowest gap      20.625 µm
+    Capacitance        12.787 pF (12.631 pF with no bias)
+    Sensitivity        9.6653 mV/Pa (-40.30 dB re 1 V/Pa)
+
+    radius mm  deflection µm
+       0.0000        0.37514
+       0.4450        0.37514
+       0.8900        0.37514
+       1.3350        0.36841
+       1.7800        0.34258
+       2.2250        0.30568
+       2.6700        0.26039
+       3.1150        0.20579
+       3.5600        0.13847
+       4.0050        0.06543
+       4.4500        0.00000
+
+    """
+  listed = """
+    #  plate  pull-in   margin  capacitance  sensitivity  verdict
+          mm        V                    pF        mV/Pa
+    1  -0.02   653.68  226.84%       12.595       9.7308  passes
+    2  +0.02   651.15  225.57%       12.981       9.5999  passes
+
+    Corners that keep a margin of 50% at a gap of 21 µm: 2 of 2.
+    The worst is number 2, with 225.57%.
+
+    Caution: holes this large may put the pull-in voltage several percent too high.
+
+    """
+  with_tool(() => {
+    expect run_command("solve -", input) == CommandResult { stdout: nominal }
+    expect run_command("corners -", input) == CommandResult { stdout: listed }
+  })
+}
