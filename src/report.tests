@@ -1,6 +1,7 @@
 import ./amounts { NonNegative }
+import ./backplate { Backplate, HoleCircle }
 import ./samples { half_inch }
-import ./tolerances { Tolerances }
+import ./tolerances { Tolerance, Tolerances }
 
 type Kept = Int where -1 <= it <= 5
 type Estimate = Int where 0 <= it <= 4
@@ -60,4 +61,44 @@ test "each corner is judged by its own bias and estimate, and a caution comes on
   wanted = plain + earned_by(capsules)
   expect corner_list(drawn, solved) == wanted
   expect recommendation(drawn, solved) == "{wanted}\nRecommended gap: 21.00 µm\n"
+}
+
+fn mm(microns: Int) -> F64 { F64(microns) / 1000.0 }
+
+fn circle(radius: Int, count: Int, diameter: Int) -> HoleCircle {
+  HoleCircle { circle_radius_mm: mm(radius), count, diameter_mm: mm(diameter) }
+}
+
+// A backplate in whole microns, with tolerances that shrink it and grow its holes.
+data Drilling { size: u16, shrink: u8, grow: u8, count: u8, place: u8 }
+
+// At one corner, one circle's holes are `over` microns wider than half the plate's radius. The
+// center hole is always wider than that, and the third circle's holes never are.
+fn Drilling.design(self, over: Int) -> Design {
+  half = 2000 + Int(@size) % 4000
+  var holes: List<HoleCircle> = [circle(0, 1, half * 12 / 10), circle(half * 78 / 100, 6, 10)]
+  holes.insert(Int(@place % 3), circle(half * 14 / 10, 1 + Int(@count % 3), half + over - @grow))
+
+  var drawn = requiring(50.0)
+  drawn.foil.radius_mm = 12.5
+  drawn.backplate = Backplate { radius_mm: mm(2 * half + @shrink), holes }
+  drawn.tolerances.backplate_radius_mm = Tolerance { minus: mm(@shrink), plus: 0.0 }
+  drawn.tolerances.hole_diameter_mm = Tolerance { minus: 0.0, plus: mm(@grow) }
+  drawn
+}
+
+fn expect_holes_caution(text: Str, is_earned: Bool) {
+  expect text.count("Caution: holes this large") == if is_earned { 1 } else { 0 }
+}
+
+test "holes get a caution just when some capsule's decimals say so" (drilling: Drilling) {
+  over = each(-1, 0, 1)
+  drawn = Design { ..drilling.design(over), bias_v: each(10.0, 10_000.0) }
+  solved = corners.solve_all(drawn, 10)
+  expect_holes_caution(corner_list(drawn, solved), over > 0)
+  expect_holes_caution(recommendation(drawn, solved), over > 0)
+
+  trial = drawn.nominal()
+  nominal = solution(trial, operating.solve(trial.capsule, trial.bias_v, 10))
+  expect_holes_caution(nominal, 2 * (over - drilling.grow) > drilling.shrink)
 }
