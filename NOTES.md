@@ -19,7 +19,7 @@ None.
 - Sensitivity is open-circuit, at constant charge.
 - The field at the edges stays out of the solution. A capsule earns a caution if its estimate reaches 2%.
 - No estimate is taken off a verdict or a recommended gap. The margin has to cover the model's errors.
-- A few large holes are accepted.
+- A few large holes are accepted, with a caution.
 - Sparking doesn't limit the voltage.
 - Gaps are recommended in steps of 0.01 µm, up to the foil's radius. The design's own gap plays no part, and the gap's tolerance keeps its size in microns. A tolerance that would close all of those gaps is refused.
 - A bias within a billionth of the pull-in voltage counts as collapse, even if the margin is 0.

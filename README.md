@@ -53,9 +53,8 @@ Each ring is pulled as a parallel plate by the metal that the holes leave under 
 open-circuit at constant charge, above the vent's cutoff and below resonance.
 
 A ring moves as one, so holes are averaged around it. That suits many small holes, but puts pull-in
-too high for a few large ones, with no caution. Against a separate solver in two dimensions, run by
-hand under the example's foil, it was 0.1% high for six holes of 1 mm, 1% for three of 2 mm and 5%
-for two of 3 mm.
+too high for a few large ones. Against a separate solver in two dimensions, run by hand under the
+example's foil, it was 0.1% high for six holes of 1 mm, 1% for three of 2 mm and 5% for two of 3 mm.
 
 The field at the metal's edges is left out, which puts pull-in a little high: by about 0.8% for the
 example. The estimate counts the backplate's edge, its holes, and its steps and slopes.
@@ -84,10 +83,14 @@ with only 10 rings. Raise `--rings` to check.
 |-|-|
 | The field at the edges is left out | Its estimate for that field reaches 2%. |
 | The margin is too small to cover that field | It doesn't collapse as solved, but its pull-in voltage is at most its bias × (1 + its estimate). The required margin plays no part. |
+| The holes are large | Collapsed or not, a hole on a circle of radius above 0 has a diameter of more than half the backplate's radius. Sizes within a billionth count as equal. |
 
 `solve` judges the nominal capsule. `corners` and `gap` print a caution once if any listed corner
 earns it. They come in the table's order, and never change a figure, a verdict, a recommended gap or
 an exit code. CSV output and the answer that no gap will do carry none.
+
+The rule for holes won't catch every poor pattern. Seven 1 mm holes crowded on one side put pull-in
+about 2% too high, with no caution.
 
 ## What's proved, and what isn't
 
@@ -107,6 +110,8 @@ Proved:
   gap. At 0.01 µm less, one fails or has no gap left.
 - If a capsule holds as solved but wouldn't by its own edge estimate, the text of its report has the
   margin's caution, whichever corner it is. How good the estimate is, is only tested.
+- If any of a report's capsules is found to have large holes, its text has their caution. Finding
+  them is only tested.
 - Every command divides every foil by the count that `--rings` gives.
 - The backplate is checked against the foil, and every circle of holes against the backplate's edge,
   itself and each other circle. The formulas for whether parts fit are only tested.

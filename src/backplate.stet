@@ -55,6 +55,11 @@ pub fn Backplate.has_depth(self) -> Bool {
     or @profile.any(point => inner_mm < point.radius_mm < @radius_mm and point.depth_um > 0.0)
 }
 
+// Whether any hole is too large to average around a ring. A center hole needs no averaging.
+pub fn Backplate.has_large_holes(self) -> Bool {
+  @holes.any(holes => holes.circle_radius_mm > 0.0 and exceeds(holes.diameter_mm, @radius_mm / 2.0))
+}
+
 // The area that the holes leave between two radii on the plate.
 pub fn Backplate.metal_area_mm2(self, inner_mm: F64, outer_mm: F64) -> F64 {
   open = @holes.sum(holes => holes.area_within(outer_mm) - holes.area_within(inner_mm))

@@ -552,3 +552,15 @@ test "holes of half the radius are large only where the backplate shrinks" with 
     expect run_command("corners -", input) == CommandResult { stdout: listed }
   })
 }
+
+test "CSV output and the answer that no gap will do carry no caution" with scenarios {
+  options = "- --gap 60 --bias 3560"
+  input = two_large_holes.replace(`"margin_percent": 50`, `"margin_percent": 1000000`)
+  with_tool(() => {
+    expect run_command("corners {options}", input).stdout.count("Caution") == 3
+    for (command, start) in [("shape", "radius_mm,"), ("curve", "voltage_v,"), ("gap", "No gap")] {
+      stdout = run_command("{command} {options}", input).stdout
+      expect stdout.starts_with(start) and not stdout.contains("Caution")
+    }
+  })
+}

@@ -11,6 +11,9 @@ const fringing_worth_a_caution = 0.02
 const margin_caution =
   "\nCaution: the margin is too small to cover the field at the edges, so the foil may collapse.\n"
 
+const holes_caution =
+  "\nCaution: holes this large may put the pull-in voltage several percent too high.\n"
+
 // The verdict says that the foil holds, but the program's own estimate says that it wouldn't.
 spec fn is_in_doubt(trial: Trial, pull_in: F64, fringing_error: F64) -> Bool {
   trial.verdict(pull_in) != :collapses and pull_in <= trial.bias_v * (1.0 + fringing_error)
@@ -20,6 +23,8 @@ pub fn solution(trial: Trial, solved: Solution) -> Text {
   claim if is_in_doubt(trial, solved.pull_in, solved.fringing_error) {
     result.contains(margin_caution)
   }
+
+  claim if trial.capsule.backplate.has_large_holes() { result.contains(holes_caution) }
 
   margin = "{kept(trial, solved.pull_in)} ({trial.margin_percent}% required)"
   var rows: List<List<Text>> = [
@@ -32,6 +37,7 @@ pub fn solution(trial: Trial, solved: Solution) -> Text {
   earned = cautions(
     solved.fringing_error,
     has_thin_margin: trial.has_thin_margin(solved.pull_in, solved.fringing_error),
+    has_large_holes: trial.capsule.backplate.has_large_holes(),
   )
   point = solved.point
     else return unicode.format_table(rows, [])
@@ -78,6 +84,8 @@ pub fn recommendation(chosen: Design, solved: [Corner]) -> Text {
     result.contains(margin_caution)
   }
 
+  claim if solved.any(corner => corner.has_large_holes()) { result.contains(holes_caution) }
+
   "{corner_list(chosen, solved)}\nRecommended gap: {chosen.gap_um.to_fixed(2)} µm\n"
 }
 
@@ -89,6 +97,8 @@ pub fn corner_list(drawn: Design, solved: [Corner]) -> Text {
   claim if solved.any(corner => is_in_doubt(corner.trial, corner.pull_in, corner.fringing_error)) {
     result.contains(margin_caution)
   }
+
+  claim if solved.any(corner => corner.has_large_holes()) { result.contains(holes_caution) }
 
   varied = drawn.tolerances.varied()
   var headings: List<Text> = ["#"], units: List<Text> = [""]
@@ -112,7 +122,11 @@ pub fn corner_list(drawn: Design, solved: [Corner]) -> Text {
     + "\nCorners that keep a margin of {drawn.margin_percent}% at a gap of {drawn.gap_um} µm: "
     + "{passing} of {solved.size}.\n"
     + "The worst is number {worst + 1}, with {kept(solved[worst].trial, solved[worst].pull_in)}.\n"
-    + cautions(fringing_error, has_thin_margin: solved.any(corner => corner.has_thin_margin()))
+    + cautions(
+      fringing_error,
+      has_thin_margin: solved.any(corner => corner.has_thin_margin()),
+      has_large_holes: solved.any(corner => corner.has_large_holes()),
+    )
 }
 
 fn corner_row(drawn: Design, number: Int, corner: Corner) -> List<Text> {
@@ -132,9 +146,10 @@ fn corner_row(drawn: Design, number: Int, corner: Corner) -> List<Text> {
   row
 }
 
-fn cautions(fringing_error: F64, has_thin_margin: Bool) -> Text {
+fn cautions(fringing_error: F64, has_thin_margin: Bool, has_large_holes: Bool) -> Text {
   var text = fringing_caution(fringing_error)
   if has_thin_margin { text.add(margin_caution) }
+  if has_large_holes { text.add(holes_caution) }
   text
 }
 
