@@ -112,6 +112,8 @@ Proved:
   margin's caution, whichever corner it is. How good the estimate is, is only tested.
 - If any of a report's capsules is found to have large holes, its text has their caution. Finding
   them is only tested.
+- Whether `solve`, `corners` or `gap` counts a design as good depends on its verdicts alone, and not
+  on any caution.
 - Every command divides every foil by the count that `--rings` gives.
 - The backplate is checked against the foil, and every circle of holes against the backplate's edge,
   itself and each other circle. The formulas for whether parts fit are only tested.

@@ -101,6 +101,12 @@ fn solve(drawn: Design, ring_count: RingCount) -> Answer {
       and identical(figures, operating.solve(shown.capsule, shown.bias_v, ring_count))
   }
 
+  claim if succeeds {
+    every report.solution(shown, figures) returned _ {
+      result.is_good == (shown.verdict(figures.pull_in) == :passes)
+    }
+  }
+
   trial = drawn.nominal()
   solved = operating.solve(trial.capsule, trial.bias_v, ring_count)
   Answer { text: report.solution(trial, solved), is_good: trial.verdict(solved.pull_in) == :passes }
@@ -135,6 +141,10 @@ fn list_corners(drawn: Design, ring_count: RingCount) -> Answer {
     identical(shown, drawn) and identical(figures, corners.solve_all(drawn, ring_count))
   }
 
+  claim if succeeds {
+    result.is_good == every corner in corners.solve_all(drawn, ring_count) { corner.passes() }
+  }
+
   solved = corners.solve_all(drawn, ring_count)
   Answer { text: report.corner_list(drawn, solved), is_good: solved.all(corner => corner.passes()) }
 }
@@ -146,6 +156,10 @@ fn recommend_gap(drawn: Design, ring_count: RingCount) -> Answer {
     gap_search.smallest(drawn, ring_count) returns some(found)
       and identical(shown, Design { ..drawn, gap_um: F64(found) / 100.0 })
       and identical(figures, corners.solve_all(shown, ring_count))
+  }
+
+  claim if succeeds {
+    result.is_good == (gap_search.smallest(drawn, ring_count) is not none)
   }
 
   gap = gap_search.smallest(drawn, ring_count)

@@ -564,3 +564,13 @@ test "CSV output and the answer that no gap will do carry no caution" with scena
     }
   })
 }
+
+test "a capsule that passes with all three cautions still exits with 0" with scenarios {
+  input = two_large_holes.replace(`"margin_percent": 50`, `"margin_percent": 1`)
+  with_tool(() => {
+    for command in ["solve", "corners", "gap"] {
+      answer = run_command("{command} - --gap 60 --bias 3560", input)
+      expect answer.exit_code == 0 and answer.stdout.count("Caution") == 3
+    }
+  })
+}
