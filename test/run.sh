@@ -36,12 +36,18 @@ check 0 '1 of 1' corners disc.json --rings 100000
 check 2 'no such file or folder' solve missing.json
 check 0 usage --help
 
-# A report that can't be written mustn't look like a pass. Not every system has /dev/full.
-if [ -c /dev/full ]; then
+check_full_disk() {
   code=0
-  "$PROGRAM" gap disc.json > /dev/full 2> out || code=$?
+  "$PROGRAM" "$@" > /dev/full 2> out || code=$?
   if [ "$code" != 3 ] || ! grep -q 'the output is incomplete' out; then
-    echo "on a full disk, expected exit code 3, but got $code: $(cat out)"
+    echo "$*: on a full disk, expected exit code 3, but got $code: $(cat out)"
     exit 1
   fi
+}
+
+# Output that can't be written mustn't look like a pass, or a crash. Not every system has /dev/full.
+if [ -c /dev/full ]; then
+  check_full_disk gap disc.json
+  check_full_disk --help
+  check_full_disk solve --help
 fi
