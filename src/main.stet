@@ -181,6 +181,11 @@ fn main() -> u8 {
   claim never uses Stdout except [io.with_stdout, cli.read, cli.report]
   claim if result != 3 { run never failed Unsolved }
 
+  // Lost output exits with 3, whatever it was, so cli is never left to print the help.
+  claim if result != 3 { io.with_stdout never failed }
+  claim before cli.read(prints_help: prints) { not prints }
+  claim before cli.report(stop) { stop.reason != :help }
+
   options = cli.read<Options>("pullin") catch e { return cli.report(e) }
   answer = run(options) catch failure {
     return match failure {

@@ -91,8 +91,9 @@ test "a design that's mistyped or can't be built is refused" with scenarios {
 }
 
 test "a reader that goes away ends the tool with 141" with scenarios {
+  command = each("solve mic.json", "--help", "solve --help")
   with_tool(() => {
-    process = scenarios.start_command("solve mic.json")
+    process = scenarios.start_command(command)
     process.close_output()
     expect process.wait_for_exit(1m) == 141
   })

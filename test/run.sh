@@ -47,7 +47,10 @@ check_full_disk() {
 
 # Output that can't be written mustn't look like a pass, or a crash. Not every system has /dev/full.
 if [ -c /dev/full ]; then
-  check_full_disk gap disc.json
-  check_full_disk --help
-  check_full_disk solve --help
+  for request in --help -h help; do check_full_disk "$request"; done
+  for command in solve shape curve corners gap; do
+    check_full_disk "$command" disc.json
+    check_full_disk "$command" --help
+    check_full_disk help "$command"
+  done
 fi
