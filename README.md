@@ -27,7 +27,7 @@ is divided, and `-` reads the design from standard input.
 
 The exit code is 1 if `solve` or `corners` finds the margin missed, `gap` finds no gap, or `shape`
 finds the foil collapsed. It's 2 for bad input, and 3 if the solver or the output failed. A closed
-pipe ends it quietly, with 141.
+pipe ends it quietly, with 141. Help fails in the same ways as a report.
 
 ## The design file
 
@@ -118,6 +118,7 @@ Proved:
 - The backplate is checked against the foil, and every circle of holes against the backplate's edge,
   itself and each other circle. The formulas for whether parts fit are only tested.
 - No report is written after a design is refused or the solver fails, and a solver failure exits with 3.
+- If writing a report or the help fails, other than by a closed pipe, the exit code is 3.
 
 Checked on every call: an operating point's shape has to pass the stability test and be clear of the
 metal. It's proved that none can skip those checks. That they're right is only tested.

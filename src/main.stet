@@ -175,9 +175,18 @@ fn complain(exit: Exit, message: Str) -> u8 {
   io.report(exit.code, "pullin: {system.unquoted_line(message)}")
 }
 
+// Returns the code of `exit`, unless the output is lost.
+fn print(text: Str, exit: Exit) -> u8 {
+  io.with_stdout(add => add(text)) catch e {
+    return complain(:no_answer, "the output is incomplete: {e}")
+  }
+
+  exit.code
+}
+
 fn main() -> u8 {
-  // A design that can't be built or solved gets no figures.
-  claim before io.with_stdout(_) { run returned _ }
+  // A design that can't be built or solved gets no figures. Only help is written without a run.
+  claim before io.with_stdout(_) { run returned _ or (cli.read failed and run never called) }
   claim never uses Stdout except [io.with_stdout, cli.read, cli.report]
   claim if result != 3 { run never failed Unsolved }
 
@@ -186,7 +195,11 @@ fn main() -> u8 {
   claim before cli.read(prints_help: prints) { not prints }
   claim before cli.report(stop) { stop.reason != :help }
 
-  options = cli.read<Options>("pullin") catch e { return cli.report(e) }
+  options = cli.read<Options>("pullin", prints_help: false) catch e {
+    if e.reason != :help { return cli.report(e) }
+    return print(e.help.map(line => "{line.unquoted()}\n").join(""), :ok)
+  }
+
   answer = run(options) catch failure {
     return match failure {
       io.Error(e) => complain(:bad_input, "{e}")
@@ -196,9 +209,5 @@ fn main() -> u8 {
     }
   }
 
-  io.with_stdout(add => add(answer.text)) catch e {
-    return complain(:no_answer, "the output is incomplete: {e}")
-  }
-
-  if answer.is_good { Exit.ok.code } else { Exit.design_fails.code }
+  print(answer.text, if answer.is_good { :ok } else { :design_fails })
 }

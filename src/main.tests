@@ -90,6 +90,21 @@ test "a design that's mistyped or can't be built is refused" with scenarios {
   })
 }
 
+test "help goes to standard output, with exit code 0" with scenarios {
+  stdout = """
+    usage: pullin solve [options] DESIGN
+    report pull-in, shape, capacitance and sensitivity
+      --bias VOLTS   use this bias in place of the design's
+      --gap MICRONS  use this gap in place of the design's
+      --rings N      the fewest rings to lay over the backplate (10 to 100000) (200 by default)
+      -h, --help
+
+    """
+  with_tool(() => {
+    expect run_command("solve --help") == CommandResult { stdout }
+  })
+}
+
 test "a reader that goes away ends the tool with 141" with scenarios {
   command = each("solve mic.json", "--help", "solve --help")
   with_tool(() => {
