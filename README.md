@@ -109,7 +109,7 @@ Proved:
 - At a recommended gap every corner passes, and the corners shown with it are your design's at that
   gap. At 0.01 µm less, one fails or has no gap left.
 - If a capsule holds as solved but wouldn't by its own edge estimate, the text of its report has the
-  margin's caution, whichever corner it is. How good the estimate is, is only tested.
+  margin's caution, whichever corner it is. The estimate's accuracy is only tested.
 - If any of a report's capsules is found to have large holes, its text has their caution. Finding
   them is only tested.
 - Whether `solve`, `corners` or `gap` counts a design as good depends on its verdicts alone, and not
@@ -130,5 +130,7 @@ Only tested:
 - That a wider gap raises the pull-in voltage. The search relies on this to say that no gap further
   below the recommended one passes, and that none does if the foil's radius won't.
 - Reading the design, applying `--bias` and `--gap`, and the other reasons to refuse a design.
-- The caution from 2%, the order of cautions, and that none appears unearned.
-- The curve's rows, the rest of the printed text and the other exit codes.
+- The caution for an edge estimate of 2% or more, the order of cautions, and that none appears
+  unearned or twice.
+- The curve's rows, the rest of a report's text, that this text is what's printed, and the other
+  exit codes.
