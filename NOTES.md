@@ -8,11 +8,14 @@ None.
 2. A voltage at or beyond collapse gets no sensitivity figure.
 3. Every combination of my tolerance extremes appears exactly once.
 4. A gap is recommended only if every combination keeps my voltage margin.
-5. No smaller gap than the recommended one would have done.
+5. No smaller gap than the recommended one would have done. Where `search` widens a gap for my spread limit, it's enough that 0.01 µm less wouldn't.
 6. The figures are those of the capsule that I described. If it can't be built or solved, I'm told so, and get no figures.
 7. If the program's own estimate says that a foil it solved as holding would collapse, my report says so, whichever corner it is.
 8. A report carries a caution just when one of its capsules earns it.
-9. A caution never changes a figure, a verdict, a recommended gap or an exit code.
+9. A caution never changes a figure, a verdict, a recommended gap or capsule, or an exit code.
+10. The capsule that `search` recommends keeps my voltage margin at every corner, and meets my resonance and spread limits, at the gap shown.
+11. No passing candidate has a higher lowest sensitivity than the recommended one, and I get a recommendation whenever one passes.
+12. Every pair of a tension and a radius that I asked for appears exactly once, with its own figures and cautions.
 
 ## Other rules
 - The margin is measured against the bias, and a corner's against that corner's own bias.
@@ -26,11 +29,13 @@ None.
 - A foil that would touch a sharp peak before the turning point collapses there, and that's its pull-in voltage.
 - Reports round pull-in voltages and margins down.
 - On a list of corners, the caution about the edges gives the largest estimate among them.
-- A tolerance of zero adds no corners, and one above zero adds them however small it is. With no tolerances, the nominal capsule is the one corner.
+- A tolerance of zero adds no corners, and one above zero adds them however small it is. One too small to be read as above zero, such as 1e-400, counts as zero. With no tolerances, the nominal capsule is the one corner.
 - All holes grow or shrink together, and all of the profile's depths scale together. A tolerance on holes that aren't there is refused, and so is one on depths if no corner has any on its metal.
-- Holes may not touch each other or the backplate's edge. If any corner can't be built, `corners` and `gap` refuse the design.
+- Holes may not touch each other or the backplate's edge. If any corner can't be built, `corners` and `gap` refuse the design, and `search` refuses that candidate.
 - In checking that parts fit, sizes within a billionth of each other count as equal.
 - A profile may reach past the backplate's radius, which cuts it off.
-- An unknown name in the design is refused.
-- Sizes, tension and bias run from 0.000001 to 1,000,000 in their units, which keeps the arithmetic in range. `--rings` runs from 10 to 100,000.
+- An unknown name in the design is refused. A `null` for the mass, or for one of the search's lists or limits, counts as leaving it out.
+- Sizes, tension, mass, bias and the search's limits run from 0.000001 to 1,000,000 in their units, which keeps the arithmetic in range. `--rings` runs from 10 to 100,000.
 - `curve` includes the unstable branch, labeled as such, until the narrowest gap is a quarter of what it was at the turn, or the foil meets the metal. Its last stable row is the pull-in voltage itself, to the nearest 8 digits, and isn't an operating point.
+- `search` widens a gap for the spread limit even if the candidate's resonance is too low, and only ever to a gap at which every corner keeps the margin.
+- `search` tries no gap that `gap` wouldn't. So its cap is the nominal foil's radius to the nearest 0.01 µm if that's under 100 µm, and is lower if the gap's tolerance would take it past 1,000,000 µm.
