@@ -15,9 +15,32 @@ pub data Design is Json {
   stray_capacitance_pf: NonNegative = 0.0,
   back_volume_mm3: Positive? = none,
   tolerances: Tolerances = Tolerances {},
+  search: Search = Search {},
 }
 
-pub data Foil is Json { radius_mm: Positive, tension_n_per_m: Positive }
+pub data Foil is Json {
+  radius_mm: Positive,
+  tension_n_per_m: Positive,
+  mass_g_per_m2: Positive? = none,
+}
+
+// What `search` tries, and the limits that it has to meet. A missing list means the design's own
+// value.
+pub data Search is Json {
+  tension_n_per_m: Choices? = none,
+  backplate_radius_mm: Choices? = none,
+  min_resonance_khz: Positive? = none,
+  max_spread_db: Positive? = none,
+}
+
+pub type Choices = List<Positive>
+  where 1 <= it.size <= 20 and are_different(it), "must have 1 to 20 different values"
+
+fn are_different(values: [Positive]) -> Bool {
+  every i in 0..values.size {
+    every j in 0..i { values[i] != values[j] }
+  }
+}
 
 pub data BadDesign { reason: Text }
 

@@ -590,3 +590,66 @@ test "a capsule that passes with all three cautions still exits with 0" with sce
     }
   })
 }
+
+test "a tolerance too small to be read as above zero counts as zero" with scenarios {
+  with_tool(
+    () => for (plus, count) in [("1e-400", 4), ("5e-324", 8)] {
+      answer = run_edited("corners", `"minus": 2, "plus": 2`, "\"minus\": 0, \"plus\": {plus}")
+      expect answer.stdout.contains(": {count} of {count}.")
+    }
+  )
+}
+
+// A design of 3160 N/m, with a mass for its foil and these members in its `search`.
+fn with_search(members: Str, drawing: Str = example.utf8_lossy()) -> Text {
+  drawing
+    .replace("3160 }", `3160, "mass_g_per_m2": 44.5 }`)
+    .replace(`"margin_percent"`, "\"search\": \{{members}}, \"margin_percent\"")
+}
+
+fn numbers_up_to(last: Size) -> Text { "{List.filled_by(last, i => i + 1)}" }
+
+test "a mass and a search change nothing for the commands that don't search" with scenarios {
+  input = with_search(
+    each(
+      `"tension_n_per_m": [2800], "min_resonance_khz": 30, "max_spread_db": 1.8`,
+      "\"tension_n_per_m\": [0.000001, 1000000], \"backplate_radius_mm\": {numbers_up_to(20)}",
+    )
+  )
+  with_tool(
+    () => for command in commands {
+      expect run_command("{command} -", input) == run_command("{command} mic.json")
+    }
+  )
+}
+
+fn expect_all_refuse(input: Str, message: Str) {
+  for command in commands { expect run_command("{command} -", input) == refusal(message) }
+}
+
+test "every command refuses a mass, a limit or a listed value that's out of range" with scenarios {
+  bad = each("0", "-1", "0.0000009", "1000001", `"NaN"`)
+  range = "must be from 0.000001 to 1000000"
+  with_tool(() => {
+    expect_all_refuse(with_search("").replace("44.5", bad), "\"foil.mass_g_per_m2\": {range}")
+    for limit in ["min_resonance_khz", "max_spread_db"] {
+      expect_all_refuse(with_search("\"{limit}\": {bad}"), "\"search.{limit}\": {range}")
+    }
+
+    for list in ["tension_n_per_m", "backplate_radius_mm"] {
+      expect_all_refuse(with_search("\"{list}\": [3, {bad}]"), "\"search.{list}[1]\": {range}")
+    }
+  })
+}
+
+test "every command refuses a list that's empty, too long or repeats a value" with scenarios {
+  list = each("tension_n_per_m", "backplate_radius_mm")
+  with_tool(
+    () => for values in ["[]", "[3, 2.8, 3.0]", numbers_up_to(21)] {
+      expect_all_refuse(
+        with_search("\"{list}\": {values}"),
+        "\"search.{list}\": must have 1 to 20 different values",
+      )
+    }
+  )
+}
