@@ -1,0 +1,77 @@
+// What a search compares: a design's sensitivity, spread and resonance over all of its corners.
+import math { tau }
+import ./amounts { Positive }
+import ./capsule { Capsule, RingCount }
+import ./corners { Corner }
+import ./design { Design, Search }
+import ./gap_search { Hundredths, with_gap }
+
+// The first zero of the Bessel function J0, which sets a drum's lowest mode.
+const first_mode = 2.404826
+
+pub data Rating {
+  gap: Hundredths,
+  lowest_sensitivity: F64,  // In V/Pa.
+  highest_sensitivity: F64,
+  resonance_khz: F64,     // The lowest of any corner.
+  fringing_error: F64,    // The largest of any corner.
+  has_thin_margin: Bool,  // At any corner.
+  has_large_holes: Bool,  // At any corner.
+}
+
+// Returns none if a corner misses the voltage margin at this gap.
+pub fn at_gap(
+  drawn: Design,
+  gap: Hundredths,
+  mass_g_per_m2: Positive,
+  ring_count: RingCount,
+) -> Rating? {
+  solved = corners.solve_all(with_gap(drawn, gap), ring_count)
+  if not solved.all(corner => corner.passes()) { return none }
+
+  sensitivities = solved.map(sensitivity)
+  resonances = solved.map(corner => resonance_khz(corner.trial.capsule, mass_g_per_m2))
+  fringing_errors = solved.map(corner => corner.fringing_error)
+  Rating {
+    gap,
+    lowest_sensitivity: sensitivities.min() else panic("there's always a corner"),
+    highest_sensitivity: sensitivities.max() else panic("there's always a corner"),
+    resonance_khz: resonances.min() else panic("there's always a corner"),
+    fringing_error: fringing_errors.max() else panic("there's always a corner"),
+    has_thin_margin: solved.any(corner => corner.has_thin_margin()),
+    has_large_holes: solved.any(corner => corner.has_large_holes()),
+  }
+}
+
+fn sensitivity(passing: Corner) -> F64 {
+  passing.response?.sensitivity else panic("a corner that passes hasn't collapsed")
+}
+
+// This is the bare foil in vacuum, without bias or damping.
+fn resonance_khz(capsule: Capsule, mass_g_per_m2: Positive) -> F64 {
+  wave_speed = (capsule.tension_n_per_m / (mass_g_per_m2 * 1e-3)).sqrt()
+  first_mode * wave_speed / (tau * (capsule.foil_radius_mm * 1e-3)) / 1e3
+}
+
+pub fn Rating.spread_db(self) -> F64 { 20.0 * (@highest_sensitivity / @lowest_sensitivity).log10() }
+
+pub table Verdict   | label: Str {
+  resonance_too_low | "resonance too low"
+  spread_too_wide   | "spread too wide"
+  passes            | "passes"
+}
+
+pub fn Rating.verdict(self, limits: Search) -> Verdict {
+  if not @meets_resonance(limits) { return :resonance_too_low }
+  if @meets_spread(limits) { :passes } else { :spread_too_wide }
+}
+
+fn Rating.meets_resonance(self, limits: Search) -> Bool {
+  least = limits.min_resonance_khz else return true
+  @resonance_khz >= least
+}
+
+pub fn Rating.meets_spread(self, limits: Search) -> Bool {
+  most = limits.max_spread_db else return true
+  @spread_db() <= most
+}
