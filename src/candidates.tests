@@ -1,0 +1,80 @@
+import ./samples { half_inch }
+
+fn searching(search: Search) -> Design {
+  var drawn = Design { ..half_inch(), search }
+  drawn.foil.mass_g_per_m2 = 44.5
+  drawn
+}
+
+fn pairs_tried(search: Search) -> List<(F64, F64)> {
+  try_all(searching(search), 10)
+    .map(candidate => (candidate.pair.tension_n_per_m, candidate.pair.backplate_radius_mm))
+}
+
+test "pairs come in the order written, with the tension changing fastest" {
+  expect pairs_tried(Search {
+    tension_n_per_m: [900.0, 700.0, 800.0],
+    backplate_radius_mm: [4.0, 3.0],
+  }) == [(900.0, 4.0), (700.0, 4.0), (800.0, 4.0), (900.0, 3.0), (700.0, 3.0), (800.0, 3.0)]
+}
+
+test "a missing list means the design's own value" {
+  expect pairs_tried(Search {}) == [(3160.0, 3.6)]
+  expect pairs_tried(Search { tension_n_per_m: [900.0] }) == [(900.0, 3.6)]
+  expect pairs_tried(Search { backplate_radius_mm: [3.0] }) == [(3160.0, 3.0)]
+}
+
+test "the design's gap, and a value that a list replaces, play no part even if they can't be built" {
+  sound = searching(Search { tension_n_per_m: [2800.0], backplate_radius_mm: [3.0] })
+  var unsound = Design { ..sound, gap_um: 0.5 }
+  (unsound.foil.tension_n_per_m, unsound.backplate.radius_mm) = (100.0, 5.0)
+  expect try_all(sound, 10)[0].outcome is :rated(_)
+  expect try_all(unsound, 10) == try_all(sound, 10)
+}
+
+test "the search goes on past a candidate that's refused, and one with no gap" {
+  drawn = searching(Search { tension_n_per_m: [160.0, 160.00001, 3160.0] })
+  [refused, slack, sound] = try_all(drawn, 10) else panic("there are three pairs")
+  expect refused.outcome == :refused(
+    "at the tolerances tension -160, gap -1, bias -2: the tolerance on tension_n_per_m takes it out of range"
+  )
+  expect slack.outcome == :no_gap and sound.outcome is :rated(_)
+}
+
+type Level = Int where 1 <= it <= 3
+
+// A candidate's figures, from so few values that ties are common.
+data Entry { lowest: Level, is_slow: Bool, is_wide: Bool, has_cautions: Bool }
+
+fn Entry.rating(self) -> Rating {
+  Rating {
+    gap: 1000,
+    lowest_sensitivity: F64(@lowest),
+    highest_sensitivity: if @is_wide { 100.0 } else { F64(8 - @lowest) },
+    resonance_khz: if @is_slow { 19.0 } else { 21.0 },
+    fringing_error: if @has_cautions { 0.5 } else { 0.0 },
+    has_thin_margin: @has_cautions,
+    has_large_holes: @has_cautions,
+  }
+}
+
+test "the best is the first of those that pass, when sorted by sensitivity" (
+  entries: List<Entry?>,
+) {
+  pair = Pair { tension_n_per_m: 3160.0, backplate_radius_mm: 3.6 }
+  var tried = List<Candidate>(), ranked = List<Best>()
+  for index, given in entries {
+    entry = given else {
+      tried.push(Candidate { pair, outcome: :no_gap })
+      continue
+    }
+
+    tried.push(Candidate { pair, outcome: :rated(entry.rating()) })
+    if not entry.is_slow and not entry.is_wide {
+      ranked.push(Best { index, figures: entry.rating() })
+    }
+  }
+
+  ranked.sort_by(passing => (-passing.figures.lowest_sensitivity, passing.index))
+  expect best(tried, Search { min_resonance_khz: 20.0, max_spread_db: 20.0 }) == ranked.first()
+}
