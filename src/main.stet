@@ -4,6 +4,7 @@ import io
 import system
 import ./amounts { Positive }
 import ./branch { Unsolved }
+import ./candidates
 import ./capsule { RingCount }
 import ./corners
 import ./design { BadDesign, Design }
@@ -46,6 +47,7 @@ type Command =
   | curve(design: cli.FileOrDash)    // print deflection against voltage as CSV, through the turn
   | corners(design: cli.FileOrDash)  // solve every combination of tolerance extremes
   | gap(design: cli.FileOrDash)      // find the smallest gap at which all of those pass
+  | search(design: cli.FileOrDash)   // find the most sensitive capsule that meets the limits
 
 Options is cli.Cli {
   bias as "--bias VOLTS", gap as "--gap MICRONS", command as "COMMAND"
@@ -83,6 +85,7 @@ fn run(options: Options) -> Answer {
       or curve returned _
       or list_corners returned _
       or recommend_gap returned _
+      or search returned _
   }
 
   match options.command {
@@ -91,6 +94,7 @@ fn run(options: Options) -> Answer {
     :curve(file) => curve(read_design(file, options), options.rings)
     :corners(file) => list_corners(read_design(file, options), options.rings)
     :gap(file) => recommend_gap(read_design(file, options), options.rings)
+    :search(file) => search(read_design(file, options), options.rings)
   }
 }
 
@@ -167,6 +171,21 @@ fn recommend_gap(drawn: Design, ring_count: RingCount) -> Answer {
   chosen = gap_search.with_gap(drawn, gap)
   Answer {
     text: report.recommendation(chosen, corners.solve_all(chosen, ring_count)),
+    is_good: true,
+  }
+}
+
+fn search(drawn: Design, ring_count: RingCount) -> Answer {
+  tried = candidates.try_all(drawn, ring_count)
+  listed = report.candidate_list(tried, drawn.search)
+  best = candidates.best(tried, drawn.search) else return Answer { text: listed, is_good: false }
+  chosen =
+    gap_search.with_gap(candidates.with_pair(drawn, tried[best.index].pair), best.figures.gap)
+  solved = corners.solve_all(chosen, ring_count)
+  Answer {
+    text: listed
+      + report.best_candidate(best.index, chosen)
+      + report.recommendation(chosen, solved),
     is_good: true,
   }
 }

@@ -1,10 +1,12 @@
 // What the commands print.
 import unicode
 import ./branch
+import ./candidates { Candidate }
 import ./corners { Corner }
-import ./design { Design }
+import ./design { Design, Search }
 import ./margin { Trial }
 import ./operating { OperatingPoint, Solution }
+import ./rating { Rating }
 
 const fringing_worth_a_caution = 0.02
 
@@ -146,6 +148,58 @@ fn corner_row(drawn: Design, number: Int, corner: Corner) -> List<Text> {
   row
 }
 
+pub fn candidate_list(tried: [Candidate], limits: Search) -> Text {
+  var rows: List<List<Text>> = [
+    ["#", "tension", "plate", "gap", "lowest", "highest", "spread", "resonance", "verdict"],
+    ["", "N/m", "mm", "µm", "mV/Pa", "mV/Pa", "dB", "kHz"],
+  ]
+  alignments = List.filled(rows[1].size, unicode.Align.right)
+  var refusals = ""
+  for i, candidate in tried {
+    rows.push(candidate_row(i + 1, candidate, limits))
+    if candidate.outcome is :refused(reason) {
+      refusals.add("Number {i + 1} is refused: {reason}\n")
+    }
+  }
+
+  if not refusals.is_empty() { refusals.add("\n") }
+  passing = tried.count(candidate => candidate.passing(limits) is not none)
+  unicode.format_table(rows, alignments)
+    + "\n{refusals}Candidates that pass: {passing} of {tried.size}.\n"
+}
+
+fn candidate_row(number: Int, candidate: Candidate, limits: Search) -> List<Text> {
+  pair = candidate.pair
+  var row: List<Text> = ["{number}", "{pair.tension_n_per_m}", "{pair.backplate_radius_mm}"]
+  match candidate.outcome {
+    :refused(_) => row.append(["-", "-", "-", "-", "-", "refused"])
+    :no_gap => row.append(["-", "-", "-", "-", "-", "no gap"])
+    :rated(figures) => row.append([
+      (F64(figures.gap) / 100.0).to_fixed(2),
+      figure(figures.lowest_sensitivity * 1e3),
+      figure(figures.highest_sensitivity * 1e3),
+      rounded_up(figures.spread_db(), 2),
+      rounded_down(figures.resonance_khz, 2),
+      "{figures.verdict(limits).label}{caution_names(figures)}",
+    ])
+  }
+
+  row
+}
+
+fn caution_names(figures: Rating) -> Text {
+  var names = List<Text>()
+  if figures.fringing_error >= fringing_worth_a_caution { names.push("edges") }
+  if figures.has_thin_margin { names.push("margin") }
+  if figures.has_large_holes { names.push("holes") }
+  if names.is_empty() { "" } else { " (caution: {names.join(", ")})" }
+}
+
+pub fn best_candidate(index: Size, chosen: Design) -> Text {
+  "The best is number {index + 1}, with a tension of {chosen.foil.tension_n_per_m} N/m "
+    + "and a backplate radius of {chosen.backplate.radius_mm} mm.\n\n"
+}
+
 fn cautions(fringing_error: F64, has_thin_margin: Bool, has_large_holes: Bool) -> Text {
   var text = fringing_caution(fringing_error)
   if has_thin_margin { text.add(margin_caution) }
@@ -204,6 +258,11 @@ fn figure_below(value: F64) -> Text { rounded_down(value, places(value)) }
 fn rounded_down(value: F64, decimals: Int) -> Text {
   scale = (10.0).powi(decimals)
   ((value * scale).floor() / scale).to_fixed(decimals)
+}
+
+fn rounded_up(value: F64, decimals: Int) -> Text {
+  scale = (10.0).powi(decimals)
+  ((value * scale).ceil() / scale).to_fixed(decimals)
 }
 
 // The decimal places that show this many significant digits.

@@ -4,7 +4,7 @@ set -e
 
 cat > disc.json <<'END'
 {
-  "foil": { "radius_mm": 4.5, "tension_n_per_m": 3000 },
+  "foil": { "radius_mm": 4.5, "tension_n_per_m": 3000, "mass_g_per_m2": 44.5 },
   "gap_um": 20,
   "backplate": { "radius_mm": 4.5 },
   "bias_v": 200,
@@ -32,9 +32,17 @@ check 1 'no operating point' solve disc.json --rings 100000 --bias 459.53
 check 0 '^4.5000000,0$' shape disc.json --rings 100000
 check 0 '^459.52.*,stable$' curve disc.json --rings 100000
 check 0 'Recommended gap: 13.33 ' gap disc.json --rings 100000
+check 0 'Recommended gap: 13.33 ' search disc.json --rings 100000
 check 0 '1 of 1' corners disc.json --rings 100000
 check 2 'no such file or folder' solve missing.json
 check 0 usage --help
+
+# The longest lists that a search allows.
+tensions=$(seq 2000 100 3900 | paste -sd, -)
+radii=$(seq -f '%ge-1' 26 45 | paste -sd, -)
+search="\"search\": { \"tension_n_per_m\": [$tensions], \"backplate_radius_mm\": [$radii] }"
+sed "s/\"gap_um\"/$search, &/" disc.json > search.json
+check 0 'Candidates that pass: 400 of 400' search search.json
 
 check_full_disk() {
   code=0
@@ -48,7 +56,7 @@ check_full_disk() {
 # Output that can't be written mustn't look like a pass, or a crash. Not every system has /dev/full.
 if [ -c /dev/full ]; then
   for request in --help -h help; do check_full_disk "$request"; done
-  for command in solve shape curve corners gap; do
+  for command in solve shape curve corners gap search; do
     check_full_disk "$command" disc.json
     check_full_disk "$command" --help
     check_full_disk help "$command"
