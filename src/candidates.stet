@@ -2,8 +2,11 @@
 import ./amounts { Positive }
 import ./capsule { RingCount }
 import ./design { BadDesign, Design, Search }
-import ./gap_search
+import ./gap_search { Hundredths }
 import ./rating { Rating }
+
+// No gap is widened past 100 µm for the sake of its spread.
+const widening_cap = 10_000
 
 pub data Candidate { pair: Pair, outcome: Outcome }
 
@@ -42,7 +45,32 @@ fn try_one(drawn: Design, mass: Positive, ring_count: RingCount) -> Outcome {
 
 fn rate(drawn: Design, mass: Positive, ring_count: RingCount) -> Rating? {
   gap = try gap_search.smallest(drawn, ring_count)
-  rating.at_gap(drawn, gap, mass, ring_count) else panic("the smallest gap keeps the margin")
+  first = rating.at_gap(drawn, gap, mass, ring_count) else panic("that gap keeps the margin")
+  if first.meets_spread(drawn.search) { return first }
+  widen(drawn, gap, mass, ring_count) else first
+}
+
+// Finds a wider gap that meets the spread limit, where 0.01 µm less doesn't. The spread is taken to
+// fall as the gap widens, so this returns none if the cap won't do.
+fn widen(drawn: Design, from: Hundredths, mass: Positive, ring_count: RingCount) -> Rating? {
+  cap = min(widening_cap, gap_search.widest(drawn))
+  if cap <= from { return none }
+
+  var too_small = from, enough = try within_spread(drawn, cap, mass, ring_count)
+  while enough.gap - too_small > 1 {
+    middle = (too_small + enough.gap) / 2
+    match within_spread(drawn, middle, mass, ring_count) {
+      some(figures) => enough = figures
+      none => too_small = middle
+    }
+  }
+
+  enough
+}
+
+fn within_spread(drawn: Design, gap: Hundredths, mass: Positive, ring_count: RingCount) -> Rating? {
+  figures = try rating.at_gap(drawn, gap, mass, ring_count)
+  if figures.meets_spread(drawn.search) { figures } else { none }
 }
 
 // A candidate's rating, if it passes.

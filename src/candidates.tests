@@ -1,4 +1,7 @@
-import ./samples { half_inch }
+import ./backplate { Backplate }
+import ./corners
+import ./samples { Sketch, half_inch }
+import ./tolerances { Tolerance, Tolerances }
 
 fn searching(search: Search) -> Design {
   var drawn = Design { ..half_inch(), search }
@@ -39,6 +42,72 @@ test "the search goes on past a candidate that's refused, and one with no gap" {
     "at the tolerances tension -160, gap -1, bias -2: the tolerance on tension_n_per_m takes it out of range"
   )
   expect slack.outcome == :no_gap and sound.outcome is :rated(_)
+}
+
+fn spread_at(drawn: Design, gap: Hundredths) -> F64 {
+  levels = corners.solve_all(gap_search.with_gap(drawn, gap), 10)
+    .filter_map(corner => corner.response)
+    .map(response => response.sensitivity)
+    .sorted()
+  20.0 * (levels[levels.size - 1] / levels[0]).log10()
+}
+
+fn first_gap(drawn: Design) -> Hundredths {
+  gap_search.smallest(drawn, 10) else panic("the bias is modest")
+}
+
+// The gap and the verdict of a design's one candidate, under a spread limit.
+fn limited_to(spread_db: F64, take drawn: Design) -> (Int, rating.Verdict) {
+  drawn.search.max_spread_db = spread_db
+  :rated(figures) = try_all(drawn, 10)[0].outcome else panic("the design has a gap")
+  (figures.gap, figures.verdict(drawn.search))
+}
+
+test "a gap is widened just as far as stepping by 0.01 µm would take it" (
+  sketch: Sketch,
+  steps: u8,
+) {
+  built = sketch.capsule()
+  var drawn = Design { ..searching(Search {}), backplate: built.backplate }
+  (drawn.foil.radius_mm, drawn.foil.tension_n_per_m) = (built.foil_radius_mm, built.tension_n_per_m)
+  var gap = first_gap(drawn)
+  limit = spread_at(drawn, gap + steps % 16)
+  while spread_at(drawn, gap) > limit { gap += 1 }
+  expect limited_to(limit, drawn) == (gap, :passes)
+}
+
+test "a gap is widened up to 100 µm or the foil's radius, and otherwise not at all" {
+  (radius_mm, cap) = each((4.45, 10_000), (0.07, 7000))
+  var drawn = Design { ..searching(Search {}), backplate: Backplate { radius_mm } }
+  drawn.foil.radius_mm = radius_mm
+  expect limited_to(spread_at(drawn, cap), drawn) == (cap, :passes)
+  expect limited_to(spread_at(drawn, cap + 1), drawn) == (first_gap(drawn), :spread_too_wide)
+}
+
+test "a first gap above 100 µm is kept, even if its tolerance would close 100 µm" {
+  var drawn = searching(Search {})
+  drawn.tolerances.gap_um = Tolerance { minus: 150.0, plus: 0.0 }
+  expect limited_to(1.0, drawn) == (first_gap(drawn), :spread_too_wide)
+}
+
+test "a candidate isn't refused because its tolerance would take 100 µm out of range" {
+  var drawn = searching(Search {})
+  drawn.tolerances.gap_um = Tolerance { minus: 0.0, plus: 999_950.0 }
+  expect limited_to(1.0, drawn) == (first_gap(drawn), :spread_too_wide)
+}
+
+test "a gap is widened even if the resonance is too low" {
+  drawn = searching(Search { min_resonance_khz: 30.0 })
+  expect limited_to(spread_at(drawn, 2000), drawn) == (2000, :resonance_too_low)
+}
+
+// Near pull-in the larger backplate is the more sensitive, and at a wide gap the smaller one is.
+test "a spread that dips under its limit and rises again by the cap is too wide" {
+  tolerances = Tolerances { backplate_radius_mm: Tolerance { minus: 0.1, plus: 0.1 } }
+  drawn = Design { ..searching(Search {}), margin_percent: 0.0, tolerances }
+  first = first_gap(drawn)
+  expect any gap in first..first + 100 { spread_at(drawn, gap) < 0.02 }
+  expect limited_to(0.02, drawn) == (first, :spread_too_wide)
 }
 
 type Level = Int where 1 <= it <= 3

@@ -48,7 +48,7 @@ pub fn smallest(drawn: Design, ring_count: RingCount) -> Hundredths? {
 }
 
 // The foil's radius, or the nearest gap to it that a design can have at its high extreme.
-fn widest(drawn: Design) -> Hundredths {
+pub fn widest(drawn: Design) -> Hundredths {
   most_um = 1e6 - drawn.tolerances.offset(:gap_um, :high).ceil()
   min(drawn.foil.radius_mm * 1e5, most_um * 100.0).round().to_int_clamped(1, 100_000_000)
 }

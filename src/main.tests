@@ -847,3 +847,53 @@ test "a candidate that misses a limit still names its cautions" with scenarios {
     expect answer.stdout.lines()[2].ends_with("  resonance too low (caution: holes)")
   })
 }
+
+test "search widens a gap to meet the spread limit, if 100 µm would" with scenarios {
+  input = with_search(
+    `"tension_n_per_m": [3160, 1500, 1750, 4000, 2800], "backplate_radius_mm": [3], `
+      + `"min_resonance_khz": 15.5, "max_spread_db": 1.8`
+  )
+  stdout = """
+    #  tension  plate    gap  lowest  highest  spread  resonance  verdict
+           N/m     mm     µm   mV/Pa    mV/Pa      dB        kHz
+    1     3160      3  19.54  8.9500   11.011    1.80      22.33  passes
+    2     1500      3  17.20  20.252   28.755    3.05      14.92  resonance too low
+    3     1750      3  16.23  18.900   26.248    2.86      16.25  spread too wide
+    4     4000      3  16.03  8.8845   10.930    1.80      25.26  passes
+    5     2800      3  22.50  8.5676   10.540    1.80      20.94  passes
+
+    Candidates that pass: 3 of 5.
+    The best is number 1, with a tension of 3160 N/m and a backplate radius of 3 mm.
+
+    #  tension   gap  bias  pull-in   margin  capacitance  sensitivity  verdict
+           N/m    µm     V        V                    pF        mV/Pa
+    1     -160    -1    -2   546.50  176.01%       10.781       10.780  passes
+    2     +160    -1    -2   574.91  190.35%       10.761       9.7633  passes
+    3     -160  +0.5    -2   609.15  207.65%       9.9807       9.8761  passes
+    4     +160  +0.5    -2   640.81  223.64%       9.9660       8.9500  passes
+    5     -160    -1    +2   546.50  170.54%       10.789       11.011  passes
+    6     +160    -1    +2   574.91  184.60%       10.768       9.9713  passes
+    7     -160  +0.5    +2   609.15  201.56%       9.9870       10.085  passes
+    8     +160  +0.5    +2   640.81  217.23%       9.9716       9.1387  passes
+
+    Corners that keep a margin of 50% at a gap of 19.54 µm: 8 of 8.
+    The worst is number 5, with 170.54%.
+
+    Recommended gap: 19.54 µm
+
+    """
+  with_tool(() => {
+    expect run_command("search -", input) == CommandResult { stdout }
+  })
+}
+
+test "a widened candidate has the cautions of its wider gap, and not of its first" with scenarios {
+  with_tool(
+    () => for (limit, caution) in [(9.0, "margin"), (1.2, "edges")] {
+      input = with_search("\"max_spread_db\": {limit}").replace(`percent": 50`, `percent": 0`)
+      stdout = run_command("search -", input).stdout
+      expect stdout.lines()[2].ends_with("  passes (caution: {caution})")
+      expect stdout.count("Caution") == 1
+    }
+  )
+}
