@@ -1,8 +1,11 @@
 // Tries each pair of a tension and a backplate radius, and picks the most sensitive that passes.
 import ./amounts { Positive }
+import ./backplate { Backplate }
 import ./capsule { RingCount }
-import ./design { BadDesign, Design, Search }
-import ./gap_search { Hundredths }
+import ./corners
+import ./design { BadDesign, Choices, Design, Foil, Search }
+import ./gap_search { Hundredths, with_gap }
+import ./operating
 import ./rating { Rating }
 
 // No gap is widened past 100 µm for the sake of its spread.
@@ -15,6 +18,19 @@ pub data Pair { tension_n_per_m: Positive, backplate_radius_mm: Positive }
 pub type Outcome = refused(reason: Text) | no_gap | rated(Rating)
 
 pub fn try_all(drawn: Design, ring_count: RingCount) -> List<Candidate> {
+  // No candidate's solver failure is passed over.
+  claim if succeeds { operating.solve never failed }
+
+  claim if succeeds {
+    identical(result.map(candidate => candidate.pair), pairs(drawn))
+  }
+
+  claim if succeeds {
+    drawn.foil.mass_g_per_m2 is some(given) and every candidate in result {
+      identical(candidate.outcome, try_one(with_pair(drawn, candidate.pair), given, ring_count))
+    }
+  }
+
   mass = drawn.foil.mass_g_per_m2 else fail BadDesign { reason: "search needs foil.mass_g_per_m2" }
   pairs(drawn)
     .map(pair => Candidate { pair, outcome: try_one(with_pair(drawn, pair), mass, ring_count) })
@@ -22,15 +38,50 @@ pub fn try_all(drawn: Design, ring_count: RingCount) -> List<Candidate> {
 
 // The tension changes fastest.
 fn pairs(drawn: Design) -> List<Pair> {
+  // Every pair that was asked for appears exactly once, and nothing else appears.
+  claim every wanted: Pair { result.has(wanted) == is_asked_for(wanted, drawn) }
+  claim every i in 0..result.size {
+    every j in 0..i { result[i] != result[j] }
+  }
+
   tensions = drawn.search.tension_n_per_m else [drawn.foil.tension_n_per_m]
   radii = drawn.search.backplate_radius_mm else [drawn.backplate.radius_mm]
-  List.filled_by(tensions.size * radii.size, i => Pair {
+  listed = List.filled_by(tensions.size * radii.size, i => Pair {
     tension_n_per_m: tensions[i % tensions.size],
     backplate_radius_mm: radii[i / tensions.size],
   })
+
+  // A pair's place follows from those of its tension and its radius.
+  prove every wanted: Pair {
+    if is_asked_for(wanted, drawn) { listed.has(wanted) }
+  } by {
+    if tensions.find(wanted.tension_n_per_m) is some(column)
+        and radii.find(wanted.backplate_radius_mm) is some(row) {
+      prove listed[row * tensions.size + column] == wanted
+    }
+  }
+
+  listed
+}
+
+spec fn is_asked_for(pair: Pair, drawn: Design) -> Bool {
+  is_among(pair.tension_n_per_m, drawn.search.tension_n_per_m, drawn.foil.tension_n_per_m)
+    and is_among(
+      pair.backplate_radius_mm, drawn.search.backplate_radius_mm, drawn.backplate.radius_mm,
+    )
+}
+
+spec fn is_among(value: Positive, listed: Choices?, own: Positive) -> Bool {
+  if listed is some(values) { values.has(value) } else { value == own }
 }
 
 pub fn with_pair(drawn: Design, pair: Pair) -> Design {
+  claim identical(result, Design {
+    ..drawn,
+    foil: Foil { ..drawn.foil, tension_n_per_m: pair.tension_n_per_m },
+    backplate: Backplate { ..drawn.backplate, radius_mm: pair.backplate_radius_mm },
+  })
+
   var redrawn = copy drawn
   redrawn.foil.tension_n_per_m = pair.tension_n_per_m
   redrawn.backplate.radius_mm = pair.backplate_radius_mm
@@ -39,38 +90,65 @@ pub fn with_pair(drawn: Design, pair: Pair) -> Design {
 
 // A refusal is this candidate's alone, but a solver failure ends the search.
 fn try_one(drawn: Design, mass: Positive, ring_count: RingCount) -> Outcome {
-  found = rate(drawn, mass, ring_count) catch BadDesign(bad) { return :refused(bad.reason) }
-  if found is some(figures) { :rated(figures) } else { :no_gap }
+  claim if succeeds { operating.solve never failed }
+  claim if succeeds and result is :rated(figures) {
+    figures.is_of(corners.solve_all(with_gap(drawn, figures.gap), ring_count), mass)
+  }
+
+  claim if succeeds and result is :rated(figures) {
+    choose_gap(drawn, mass, ring_count) == figures.gap
+  }
+
+  claim if succeeds and result is :no_gap { choose_gap(drawn, mass, ring_count) is none }
+
+  {
+    gap = choose_gap(drawn, mass, ring_count) else return :no_gap
+    figures = rating.at_gap(drawn, gap, mass, ring_count) else panic("this gap keeps the margin")
+    Outcome.rated(figures)
+  } catch BadDesign(bad) {
+    :refused(bad.reason)
+  }
 }
 
-fn rate(drawn: Design, mass: Positive, ring_count: RingCount) -> Rating? {
-  gap = try gap_search.smallest(drawn, ring_count)
-  first = rating.at_gap(drawn, gap, mass, ring_count) else panic("that gap keeps the margin")
-  if first.meets_spread(drawn.search) { return first }
-  widen(drawn, gap, mass, ring_count) else first
-}
+// The least gap that keeps the margin, or a wider one if that meets the spread limit. The spread is
+// taken to fall as the gap widens, so no wider gap is sought if the cap won't do.
+fn choose_gap(drawn: Design, mass: Positive, ring_count: RingCount) -> Hundredths? {
+  claim if succeeds {
+    (result is none) == (gap_search.smallest(drawn, ring_count) is none)
+  }
 
-// Finds a wider gap that meets the spread limit, where 0.01 µm less doesn't. The spread is taken to
-// fall as the gap widens, so this returns none if the cap won't do.
-fn widen(drawn: Design, from: Hundredths, mass: Positive, ring_count: RingCount) -> Rating? {
+  claim if succeeds
+      and result is some(gap)
+      and gap_search.smallest(drawn, ring_count) is some(first)
+      and gap != first {
+    first < gap <= 10_000
+      and will_do(drawn, gap, mass, ring_count)
+      and not will_do(drawn, gap - 1, mass, ring_count)
+      and not will_do(drawn, first, mass, ring_count)
+  }
+
+  least = try gap_search.smallest(drawn, ring_count)
   cap = min(widening_cap, gap_search.widest(drawn))
-  if cap <= from { return none }
+  if cap <= least or will_do(drawn, least, mass, ring_count) { return least }
+  if not will_do(drawn, cap, mass, ring_count) { return least }
 
-  var too_small = from, enough = try within_spread(drawn, cap, mass, ring_count)
-  while enough.gap - too_small > 1 {
-    middle = (too_small + enough.gap) / 2
-    match within_spread(drawn, middle, mass, ring_count) {
-      some(figures) => enough = figures
-      none => too_small = middle
-    }
+  var too_small = least, enough: Hundredths = cap
+  while enough - too_small > 1 {
+    invariant least <= too_small < enough <= cap
+    invariant will_do(drawn, enough, mass, ring_count)
+    invariant not will_do(drawn, too_small, mass, ring_count)
+
+    middle = (too_small + enough) / 2
+    if will_do(drawn, middle, mass, ring_count) { enough = middle } else { too_small = middle }
   }
 
   enough
 }
 
-fn within_spread(drawn: Design, gap: Hundredths, mass: Positive, ring_count: RingCount) -> Rating? {
-  figures = try rating.at_gap(drawn, gap, mass, ring_count)
-  if figures.meets_spread(drawn.search) { figures } else { none }
+// Whether a gap keeps the margin and meets the spread limit.
+fn will_do(drawn: Design, gap: Hundredths, mass: Positive, ring_count: RingCount) -> Bool {
+  rating.at_gap(drawn, gap, mass, ring_count) is some(figures)
+    and figures.meets_spread(drawn.search)
 }
 
 // A candidate's rating, if it passes.
@@ -80,10 +158,28 @@ pub fn Candidate.passing(self, limits: Search) -> Rating? {
 
 pub data Best { index: Size, figures: Rating }
 
+// It passes, none that passes is more sensitive, and no earlier one ties with it.
+pub spec fn Best.leads(self, tried: [Candidate], limits: Search) -> Bool {
+  @index < tried.size
+    and identical(tried[@index].passing(limits), @figures)
+    and every i, candidate in tried {
+      if candidate.passing(limits) is some(other) {
+        not (other.lowest_sensitivity > @figures.lowest_sensitivity)
+          and (i >= @index or other.lowest_sensitivity != @figures.lowest_sensitivity)
+      }
+    }
+}
+
 // The passing candidate whose lowest sensitivity is highest, or the earliest in a tie.
 pub fn best(tried: [Candidate], limits: Search) -> Best? {
+  claim (result is none) == every candidate in tried { candidate.passing(limits) is none }
+  claim if result is some(chosen) { chosen.leads(tried, limits) }
+
   var leader: Best? = none
   for index, candidate in tried {
+    invariant (leader is none) == every done in tried[..index] { done.passing(limits) is none }
+    invariant if leader is some(ahead) { ahead.leads(tried[..index], limits) }
+
     figures = candidate.passing(limits) else continue
     is_ahead = match leader {
       none => true

@@ -11,6 +11,7 @@ import ./design { BadDesign, Design }
 import ./extremes { combinations }
 import ./gap_search
 import ./operating
+import ./rating
 import ./report
 
 // Whichever command asks for a report, it has a sensitivity only for a bias below pull-in.
@@ -162,6 +163,10 @@ fn recommend_gap(drawn: Design, ring_count: RingCount) -> Answer {
       and identical(figures, corners.solve_all(shown, ring_count))
   }
 
+  claim before report.recommendation(shown, figures) {
+    every corner in figures { corner.is_of(shown) and corner.keeps_margin() }
+  }
+
   claim if succeeds {
     result.is_good == (gap_search.smallest(drawn, ring_count) is not none)
   }
@@ -176,12 +181,54 @@ fn recommend_gap(drawn: Design, ring_count: RingCount) -> Answer {
 }
 
 fn search(drawn: Design, ring_count: RingCount) -> Answer {
+  claim if succeeds { report.candidate_list called }
+  claim before report.candidate_list(shown, limits) {
+    identical(shown, candidates.try_all(drawn, ring_count)) and identical(limits, drawn.search)
+  }
+
+  // There's a recommendation just when a candidate passes, and it's the best one at its own gap.
+  claim if succeeds { result.is_good == (report.recommendation called) }
+  claim if succeeds {
+    result.is_good == any candidate in candidates.try_all(drawn, ring_count) {
+      candidate.passing(drawn.search) is not none
+    }
+  }
+
+  claim before report.recommendation(shown, figures) {
+    candidates.try_all(drawn, ring_count) returns all
+      and candidates.best(all, drawn.search) is some(winner)
+      and identical(shown, Design {
+        ..candidates.with_pair(drawn, all[winner.index].pair),
+        gap_um: F64(winner.figures.gap) / 100.0,
+      })
+      and identical(figures, corners.solve_all(shown, ring_count))
+      and drawn.foil.mass_g_per_m2 is some(mass)
+      and winner.figures.is_of(figures, mass)
+      and winner.figures.verdict(drawn.search) == :passes
+  }
+
+  claim before report.recommendation(shown, figures) {
+    every corner in figures { corner.is_of(shown) and corner.keeps_margin() }
+  }
+
+  // No corner that's shown with the recommendation rings below the limit.
+  claim before report.recommendation(_, figures) {
+    if drawn.search.min_resonance_khz is some(least) and drawn.foil.mass_g_per_m2 is some(mass) {
+      every corner in figures { rating.resonance_khz(corner.trial.capsule, mass) >= least }
+    }
+  }
+
   tried = candidates.try_all(drawn, ring_count)
   listed = report.candidate_list(tried, drawn.search)
   best = candidates.best(tried, drawn.search) else return Answer { text: listed, is_good: false }
   chosen =
     gap_search.with_gap(candidates.with_pair(drawn, tried[best.index].pair), best.figures.gap)
   solved = corners.solve_all(chosen, ring_count)
+
+  // These are the corners that the best was rated by.
+  prove tried[best.index].outcome is :rated(own) and identical(own, best.figures)
+  prove drawn.foil.mass_g_per_m2 is some(mass) and best.figures.is_of(solved, mass)
+  prove every corner in solved { corner.passes() }
   Answer {
     text: listed
       + report.best_candidate(best.index, chosen)

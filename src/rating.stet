@@ -19,6 +19,31 @@ pub data Rating {
   has_large_holes: Bool,  // At any corner.
 }
 
+// These corners all keep the margin, and the figures are theirs.
+pub spec fn Rating.is_of(self, solved: [Corner], mass_g_per_m2: Positive) -> Bool {
+  opaque
+  sensitivities = solved.map(corner => corner.response?.sensitivity else 0.0)
+  resonances = solved.map(corner => resonance_khz(corner.trial.capsule, mass_g_per_m2))
+  solved.all(corner => corner.passes())
+    and is_least(@lowest_sensitivity, sensitivities)
+    and is_greatest(@highest_sensitivity, sensitivities)
+    and is_least(@resonance_khz, resonances)
+    and is_greatest(@fringing_error, solved.map(corner => corner.fringing_error))
+    and @has_thin_margin == solved.any(corner => corner.has_thin_margin())
+    and @has_large_holes == solved.any(corner => corner.has_large_holes())
+}
+
+// If any value isn't a number, the extreme isn't either, and so it meets no limit.
+spec fn is_least(extreme: F64, values: [F64]) -> Bool {
+  values.any(value => identical(value, extreme))
+    and (extreme.is_nan() or values.all(value => value >= extreme))
+}
+
+spec fn is_greatest(extreme: F64, values: [F64]) -> Bool {
+  values.any(value => identical(value, extreme))
+    and (extreme.is_nan() or values.all(value => value <= extreme))
+}
+
 // Returns none if a corner misses the voltage margin at this gap.
 pub fn at_gap(
   drawn: Design,
@@ -26,6 +51,16 @@ pub fn at_gap(
   mass_g_per_m2: Positive,
   ring_count: RingCount,
 ) -> Rating? {
+  claim if succeeds {
+    (result is not none)
+      == every corner in corners.solve_all(with_gap(drawn, gap), ring_count) { corner.passes() }
+  }
+
+  claim if succeeds and result is some(figures) {
+    figures.gap == gap
+      and figures.is_of(corners.solve_all(with_gap(drawn, gap), ring_count), mass_g_per_m2)
+  }
+
   solved = corners.solve_all(with_gap(drawn, gap), ring_count)
   if not solved.all(corner => corner.passes()) { return none }
 
@@ -48,7 +83,7 @@ fn sensitivity(passing: Corner) -> F64 {
 }
 
 // This is the bare foil in vacuum, without bias or damping.
-fn resonance_khz(capsule: Capsule, mass_g_per_m2: Positive) -> F64 {
+pub fn resonance_khz(capsule: Capsule, mass_g_per_m2: Positive) -> F64 {
   wave_speed = (capsule.tension_n_per_m / (mass_g_per_m2 * 1e-3)).sqrt()
   first_mode * wave_speed / (tau * (capsule.foil_radius_mm * 1e-3)) / 1e3
 }
@@ -62,6 +97,13 @@ pub table Verdict   | label: Str {
 }
 
 pub fn Rating.verdict(self, limits: Search) -> Verdict {
+  claim (result == :resonance_too_low)
+    == (limits.min_resonance_khz is some(least) and not (@resonance_khz >= least))
+  claim if result != :resonance_too_low {
+    (result == :spread_too_wide)
+      == (limits.max_spread_db is some(most) and not (@spread_db() <= most))
+  }
+
   if not @meets_resonance(limits) { return :resonance_too_low }
   if @meets_spread(limits) { :passes } else { :spread_too_wide }
 }
