@@ -2,6 +2,7 @@
 
 Solves how a charged microphone diaphragm bows toward its backplate, finds the voltage at which it
 snaps against it, and recommends the smallest gap that keeps your voltage margin in production.
+It can also [search](#searching) for the most sensitive capsule that meets your limits.
 
     stet build -o tmp/pullin
     tmp/pullin solve examples/half-inch.json     # pull-in, shape, capacitance and sensitivity
@@ -25,9 +26,10 @@ snaps against it, and recommends the smallest gap that keeps your voltage margin
 `--bias VOLTS` and `--gap MICRONS` replace the design's values, `--rings N` sets how finely the foil
 is divided, and `-` reads the design from standard input.
 
-The exit code is 1 if `solve` or `corners` finds the margin missed, `gap` finds no gap, or `shape`
-finds the foil collapsed. It's 2 for bad input, and 3 if the solver or the output failed. A closed
-pipe ends it quietly, with 141. Help fails in the same ways as a report.
+The exit code is 1 if `solve` or `corners` finds the margin missed, `gap` finds no gap, `search`
+finds no candidate that passes, or `shape` finds the foil collapsed. It's 2 for bad input, and 3 if
+the solver or the output failed. A closed pipe ends it quietly, with 141. Help fails in the same ways
+as a report.
 
 ## The design file
 
@@ -35,7 +37,7 @@ It's JSON, as in [examples/half-inch.json](examples/half-inch.json). Each name e
 
 | Name | Meaning |
 |-|-|
-| `foil` | Its free `radius_mm` and its `tension_n_per_m`. |
+| `foil` | Its free `radius_mm` and its `tension_n_per_m`. `search` also needs its `mass_g_per_m2`. |
 | `gap_um` | From the flat foil to where the backplate's depth is 0. |
 | `backplate.radius_mm` | At most the foil's. |
 | `backplate.profile` | Optional. Points of `radius_mm` and `depth_um`, from the center outward. Depth adds to the gap. The face is straight between points and level beyond them. For a step, put two points close together. |
@@ -45,6 +47,46 @@ It's JSON, as in [examples/half-inch.json](examples/half-inch.json). Each name e
 | `stray_capacitance_pf` | Optional. The housing and the preamplifier. It lowers the sensitivity, and isn't counted in the reported capacitance. |
 | `back_volume_mm3` | Optional. The air behind the foil, which stiffens it against sound. It's vented, so it doesn't resist pull-in. |
 | `tolerances` | Optional. `{ "minus": …, "plus": … }` for any of `foil_radius_mm`, `tension_n_per_m`, `gap_um`, `backplate_radius_mm`, `profile_depth_percent`, `hole_diameter_mm` and `bias_v`. |
+| `search` | Optional. Any of the lists `tension_n_per_m` and `backplate_radius_mm`, each of 1 to 20 different values, and the limits `min_resonance_khz` and `max_spread_db`. A missing list means the design's own value, and a missing limit sets none. Other commands refuse bad ones, and otherwise ignore them. |
+
+## Searching
+
+Give the example's foil `"mass_g_per_m2": 44.5`, add this, and run `tmp/pullin search DESIGN`:
+
+    "search": { "tension_n_per_m": [1500, 1750, 3160], "backplate_radius_mm": [3],
+                "min_resonance_khz": 15.5, "max_spread_db": 1.8 }
+
+The report begins like this, and goes on to the best's corners, cautions and gap, as `gap` shows them:
+
+    #  tension  plate    gap  lowest  highest  spread  resonance  verdict
+           N/m     mm     µm   mV/Pa    mV/Pa      dB        kHz
+    1     1500      3  17.20  20.252   28.755    3.05      14.92  resonance too low
+    2     1750      3  16.23  18.900   26.248    2.86      16.25  spread too wide
+    3     3160      3  19.54  8.9500   11.011    1.80      22.33  passes
+
+    Candidates that pass: 1 of 3.
+    The best is number 3, with a tension of 3160 N/m and a backplate radius of 3 mm.
+
+Each pair of a tension and a radius is a candidate, with the tension changing fastest. Everything
+else stays as drawn, including the tolerances' sizes. The design's gap and `--gap` play no part. A
+candidate is `refused` if `gap` would refuse it, and has `no gap` if `gap` would find none.
+
+Over a candidate's corners, spread is 20 log10(highest ÷ lowest sensitivity), and resonance is the
+lowest 2.404826 × √(tension ÷ mass) ÷ (2π × foil radius). That's the bare foil in vacuum, without
+bias or damping. Resonance is shown rounded down and spread up, but unrounded figures are judged, and
+one equal to its limit meets it. The best is the passing candidate whose lowest sensitivity is
+highest, or the earliest in a tie.
+
+A candidate's gap is the one that `gap` recommends. If the spread is too wide there, the search tries
+a cap of 100 µm, or the foil's radius if that's less. If the cap is wider and meets the limit, it takes
+a gap up to the cap that meets the limit where 0.01 µm less doesn't. Otherwise it keeps the first.
+
+That assumes that spread falls as the gap widens, as it nearly always does. Where it dips and rises
+again, a gap that meets the limit can be missed. That can happen near pull-in, if the backplate's
+radius has the only tolerance.
+
+400 candidates with the example's 8 corners take about a minute. With all 128 corners, each takes up
+to 3 s. The time is roughly in proportion to `--rings`.
 
 ## The model
 
@@ -86,8 +128,10 @@ with only 10 rings. Raise `--rings` to check.
 | The holes are large | Collapsed or not, a hole on a circle of radius above 0 has a diameter of more than half the backplate's radius. Sizes within a billionth count as equal. |
 
 `solve` judges the nominal capsule. `corners` and `gap` print a caution once if any listed corner
-earns it. They come in the table's order, and never change a figure, a verdict, a recommended gap or
-an exit code. CSV output and the answer that no gap will do carry none.
+earns it. `search` names those that a candidate's corners earn at its gap after its verdict, as in
+`passes (caution: edges, margin, holes)`, and writes only the best's in full. They come in the table's
+order, and never change a figure, a verdict, a recommended gap or capsule, or an exit code. CSV output
+and the answer that no gap will do carry none.
 
 The rule for holes won't catch every poor pattern. Seven 1 mm holes crowded on one side put pull-in
 about 2% too high, with no caution.
@@ -107,21 +151,31 @@ Proved:
 - A corner's pull-in voltage is solved from its own capsule. It passes just when that keeps the margin
   over its own bias, and the foil doesn't collapse.
 - At a recommended gap every corner passes, and the corners shown with it are your design's at that
-  gap. At 0.01 µm less, one fails or has no gap left.
+  gap. At 0.01 µm less than `gap` recommends, one fails or has no gap left.
+- `search` lists every pair that you asked for exactly once. A candidate's sensitivities and resonance
+  are the extremes of its own corners at its gap, and the grounds for its cautions are those corners'.
+  The formulas for resonance and spread are only tested.
+- A candidate's gap is the one that `gap` recommends, or else a wider one, of at most 100 µm, that
+  keeps the margin and meets the spread limit where neither the first nor 0.01 µm less does both.
+- `search` recommends a capsule just when a candidate passes. That capsule meets your limits at the gap
+  shown, no passing candidate has a higher lowest sensitivity, and no earlier one ties with it.
 - If a capsule holds as solved but wouldn't by its own edge estimate, the text of its report has the
-  margin's caution, whichever corner it is. The estimate's accuracy is only tested.
+  margin's caution, whichever corner it is. The estimate's accuracy is only tested. For `search`, this
+  and the next cover just the best's corners.
 - If any of a report's capsules is found to have large holes, its text has their caution. Finding
   them is only tested.
-- Whether `solve`, `corners` or `gap` counts a design as good depends on its verdicts alone, and not
-  on any caution.
+- Whether `solve`, `corners`, `gap` or `search` counts a design as good depends on its verdicts
+  alone, and not on any caution.
 - Every command divides every foil by the count that `--rings` gives.
 - The backplate is checked against the foil, and every circle of holes against the backplate's edge,
   itself and each other circle. The formulas for whether parts fit are only tested.
 - No report is written after a design is refused or the solver fails, and a solver failure exits with 3.
+  A refused candidate isn't a refused design, but a solver failure in any candidate ends the search.
 - If writing a report or the help fails, other than by a closed pipe, the exit code is 3.
 
 Checked on every call: an operating point's shape has to pass the stability test and be clear of the
-metal. It's proved that none can skip those checks. That they're right is only tested.
+metal. It's proved that none can skip those checks. That they're right is only tested. A candidate
+gets figures only after a check that all of its corners keep the margin at its gap.
 
 Only tested:
 - The physics, and the division into rings with its accuracy. Pull-in, shape, capacitance and
@@ -129,8 +183,10 @@ Only tested:
   a separate slow solver on generated capsules. They haven't been compared with a measured microphone.
 - That a wider gap raises the pull-in voltage. The search relies on this to say that no gap further
   below the recommended one passes, and that none does if the foil's radius won't.
+- The order of candidates, which ones are refused and in what words, and that a gap is widened
+  whenever the cap would do, and never past the foil's radius.
 - Reading the design, applying `--bias` and `--gap`, and the other reasons to refuse a design.
 - The caution for an edge estimate of 2% or more, the order of cautions, and that none appears
   unearned or twice.
-- The curve's rows, the rest of a report's text, that this text is what's printed, and the other
-  exit codes.
+- The curve's rows, the candidates' rows with their cautions, the rest of a report's text, that this
+  text is what's printed, and the other exit codes.
