@@ -147,12 +147,21 @@ fn choose_gap(drawn: Design, mass: Positive, ring_count: RingCount) -> Hundredth
 
 // Whether a gap keeps the margin and meets the spread limit.
 fn will_do(drawn: Design, gap: Hundredths, mass: Positive, ring_count: RingCount) -> Bool {
+  claim if succeeds {
+    result
+      == (rating.at_gap(drawn, gap, mass, ring_count) is some(own)
+        and own.meets_spread(drawn.search))
+  }
+
   rating.at_gap(drawn, gap, mass, ring_count) is some(figures)
     and figures.meets_spread(drawn.search)
 }
 
 // A candidate's rating, if it passes.
 pub fn Candidate.passing(self, limits: Search) -> Rating? {
+  claim (result is not none) == (@outcome is :rated(own) and own.verdict(limits) == :passes)
+  claim if result is some(given) { @outcome is :rated(own) and identical(given, own) }
+
   if @outcome is :rated(figures) and figures.verdict(limits) == :passes { figures } else { none }
 }
 

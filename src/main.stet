@@ -211,6 +211,11 @@ fn search(drawn: Design, ring_count: RingCount) -> Answer {
     every corner in figures { corner.is_of(shown) and corner.keeps_margin() }
   }
 
+  claim before report.corner_list(shown, figures) {
+    figures.map(corner => corner.extremes) == combinations(shown.tolerances.varied().size)
+      and every corner in figures { corner.trial.bias_v < corner.pull_in }
+  }
+
   // No corner that's shown with the recommendation rings below the limit.
   claim before report.recommendation(_, figures) {
     if drawn.search.min_resonance_khz is some(least) and drawn.foil.mass_g_per_m2 is some(mass) {

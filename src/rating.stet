@@ -114,6 +114,8 @@ fn Rating.meets_resonance(self, limits: Search) -> Bool {
 }
 
 pub fn Rating.meets_spread(self, limits: Search) -> Bool {
+  claim result == if limits.max_spread_db is some(limit) { @spread_db() <= limit } else { true }
+
   most = limits.max_spread_db else return true
   @spread_db() <= most
 }
