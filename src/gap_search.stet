@@ -1,4 +1,4 @@
-// Finds the smallest gap at which every corner keeps its margin.
+// Finds the smallest gap at which every corner keeps its margin, and rounds it to a spacer.
 import ./amounts { Positive }
 import ./capsule { RingCount }
 import ./corners
@@ -9,8 +9,33 @@ import ./extremes { Extreme, combinations }
 // passed.
 pub type Hundredths = Int where 1 <= it <= 100_000_000
 
+pub type Microns = Decimal(2)
+
+// Spacers come in whole multiples of this. Its `units` are hundredths.
+pub type Step = Microns where 0.01 <= it <= 100, "must be from 0.01 to 100"
+
+pub type Spacer =
+  | found(Hundredths)
+  | no_multiple  // Some gap would do, but no multiple of the step.
+  | no_gap
+
 pub fn with_gap(drawn: Design, gap: Hundredths) -> Design {
   Design { ..drawn, gap_um: F64(gap) / 100.0 }
+}
+
+// The smallest gap, rounded up to a multiple of the step. The multiple below may be nearer, but it
+// would miss the margin.
+pub fn thinnest_spacer(drawn: Design, step: Step, ring_count: RingCount) -> Spacer {
+  least = smallest(drawn, ring_count) else return :no_gap
+
+  // The first of these should pass, but it's only tested that a wider gap is always safer.
+  var gap = least.round_up(step.units)
+  while gap <= widest(drawn) {
+    if gap == least or all_pass(drawn, gap, ring_count) { return :found(gap) }
+    gap += step.units
+  }
+
+  :no_multiple
 }
 
 // Returns none if even a gap as wide as the foil's radius won't do.

@@ -140,3 +140,22 @@ test "a wider gap raises the pull-in voltage, however steep the profile" (depths
     previous = pull_in
   }
 }
+
+test "the thinnest spacer is the first multiple that passes" (sketch: Sketch, step: Step) {
+  built = sketch.capsule()
+  drawn = at_200_volts(built.tension_n_per_m, built.backplate)
+  var gap = step.units
+  while not all_pass(drawn, gap, 10) { gap += step.units }
+  expect thinnest_spacer(drawn, step, 10) == :found(gap)
+}
+
+test "a spacer can be as thick as the widest gap that's tried, and no thicker" {
+  // Either the foil's radius or the gap's tolerance makes that 90 µm. Up to 50 µm is closed.
+  (radius_mm, plus) = each((0.09, 0.0), (4.5, 999_910.0))
+  var drawn = at_200_volts(3000.0, Backplate { radius_mm: 0.08 })
+  drawn.foil.radius_mm = radius_mm
+  drawn.tolerances.gap_um = Tolerance { minus: 50.0, plus }
+  expect thinnest_spacer(drawn, 45, 10) == :found(9000)
+  expect thinnest_spacer(drawn, 45.01, 10) == :no_multiple
+  expect thinnest_spacer(drawn, 90.01, 10) == :no_multiple
+}

@@ -9,7 +9,7 @@ import ./capsule { RingCount }
 import ./corners
 import ./design { BadDesign, Design }
 import ./extremes { combinations }
-import ./gap_search
+import ./gap_search { Step }
 import ./operating
 import ./rating
 import ./report
@@ -39,6 +39,7 @@ data Options {
   bias: Positive?,         // use this bias in place of the design's
   gap: Positive?,          // use this gap in place of the design's
   rings: RingCount = 200,  // the fewest rings to lay over the backplate
+  step: Step = 0.01,       // round recommended gaps up to a multiple of this
   command: Command,
 }
 
@@ -51,7 +52,7 @@ type Command =
   | search(design: cli.FileOrDash)   // find the most sensitive capsule that meets the limits
 
 Options is cli.Cli {
-  bias as "--bias VOLTS", gap as "--gap MICRONS", command as "COMMAND"
+  bias as "--bias VOLTS", gap as "--gap MICRONS", step as "--step MICRONS", command as "COMMAND"
 }
 
 table Exit     | code: u8 {
@@ -94,7 +95,7 @@ fn run(options: Options) -> Answer {
     :shape(file) => shape(read_design(file, options), options.rings)
     :curve(file) => curve(read_design(file, options), options.rings)
     :corners(file) => list_corners(read_design(file, options), options.rings)
-    :gap(file) => recommend_gap(read_design(file, options), options.rings)
+    :gap(file) => recommend_gap(read_design(file, options), options.step, options.rings)
     :search(file) => search(read_design(file, options), options.rings)
   }
 }
@@ -154,11 +155,18 @@ fn list_corners(drawn: Design, ring_count: RingCount) -> Answer {
   Answer { text: report.corner_list(drawn, solved), is_good: solved.all(corner => corner.passes()) }
 }
 
-fn recommend_gap(drawn: Design, ring_count: RingCount) -> Answer {
-  claim if succeeds { report.recommendation called or report.no_gap called }
+fn recommend_gap(drawn: Design, step: Step, ring_count: RingCount) -> Answer {
+  claim if succeeds {
+    report.recommendation called or report.no_gap called or report.no_multiple called
+  }
+
   claim before report.no_gap(_) { gap_search.smallest(drawn, ring_count) returns none }
+  claim before report.no_multiple(shown) {
+    shown == step and gap_search.thinnest_spacer(drawn, step, ring_count) returns :no_multiple
+  }
+
   claim before report.recommendation(shown, figures) {
-    gap_search.smallest(drawn, ring_count) returns some(found)
+    gap_search.thinnest_spacer(drawn, step, ring_count) returns :found(found)
       and identical(shown, Design { ..drawn, gap_um: F64(found) / 100.0 })
       and identical(figures, corners.solve_all(shown, ring_count))
   }
@@ -168,11 +176,15 @@ fn recommend_gap(drawn: Design, ring_count: RingCount) -> Answer {
   }
 
   claim if succeeds {
-    result.is_good == (gap_search.smallest(drawn, ring_count) is not none)
+    result.is_good == (gap_search.thinnest_spacer(drawn, step, ring_count) is :found(_))
   }
 
-  gap = gap_search.smallest(drawn, ring_count)
-    else return Answer { text: report.no_gap(drawn), is_good: false }
+  gap = match gap_search.thinnest_spacer(drawn, step, ring_count) {
+    :found(multiple) => multiple
+    :no_multiple => return Answer { text: report.no_multiple(step), is_good: false }
+    :no_gap => return Answer { text: report.no_gap(drawn), is_good: false }
+  }
+
   chosen = gap_search.with_gap(drawn, gap)
   Answer {
     text: report.recommendation(chosen, corners.solve_all(chosen, ring_count)),

@@ -94,9 +94,10 @@ test "help goes to standard output, with exit code 0" with scenarios {
   stdout = """
     usage: pullin solve [options] DESIGN
     report pull-in, shape, capacitance and sensitivity
-      --bias VOLTS   use this bias in place of the design's
-      --gap MICRONS  use this gap in place of the design's
-      --rings N      the fewest rings to lay over the backplate (10 to 100000) (200 by default)
+      --bias VOLTS    use this bias in place of the design's
+      --gap MICRONS   use this gap in place of the design's
+      --rings N       the fewest rings to lay over the backplate (10 to 100000) (200 by default)
+      --step MICRONS  round recommended gaps up to a multiple of this (0.01 by default)
       -h, --help
 
     """
@@ -894,6 +895,114 @@ test "a widened candidate has the cautions of its wider gap, and not of its firs
       stdout = run_command("search -", input).stdout
       expect stdout.lines()[2].ends_with("  passes (caution: {caution})")
       expect stdout.count("Caution") == 1
+    }
+  )
+}
+
+test "gap shows the corners at the rounded gap" with scenarios {
+  stdout = """
+    #  tension   gap  bias  pull-in  margin  capacitance  sensitivity  verdict
+           N/m    µm     V        V                   pF        mV/Pa
+    1     -160    -1    -2   310.86  57.00%       24.518       14.777  passes
+    2     +160    -1    -2   327.02  65.16%       24.346       13.279  passes
+    3     -160  +0.5    -2   361.14  82.39%       21.711       12.919  passes
+    4     +160  +0.5    -2   379.92  91.87%       21.610       11.650  passes
+    5     -160    -1    +2   310.86  53.89%       24.594       15.147  passes
+    6     +160    -1    +2   327.02  61.89%       24.411       13.602  passes
+    7     -160  +0.5    +2   361.14  78.78%       21.755       13.221  passes
+    8     +160  +0.5    +2   379.92  88.08%       21.648       11.918  passes
+
+    Corners that keep a margin of 50% at a gap of 14 µm: 8 of 8.
+    The worst is number 5, with 53.89%.
+
+    Recommended gap: 14.00 µm
+
+    """
+  with_tool(() => {
+    for step in ["0.5", "0.500", "5e-1"] {
+      expect run_command("gap --step {step} mic.json") == CommandResult { stdout }
+    }
+  })
+}
+
+// With this step, the example gets this gap, with the figures and cautions that `corners` gives it.
+fn expect_rounds_to(step: Str, gap: Str) {
+  listed = run_command("corners mic.json --gap {gap}")
+  expect listed.exit_code == 0
+  expect run_command("gap mic.json --step {step}")
+    == CommandResult { stdout: "{listed.stdout}\nRecommended gap: {gap} µm\n" }
+}
+
+test "a multiple is kept, a tie goes to the wider one, and zero isn't one" with scenarios {
+  with_tool(() => {
+    for step in ["0.01", "0.43", "13.76"] { expect_rounds_to(step, "13.76") }
+    expect_rounds_to("0.64", "14.08")
+    expect_rounds_to("38.1", "38.10")
+    expect_rounds_to("100", "100.00")
+  })
+}
+
+test "the nearest multiple is passed over if it misses the margin" with scenarios {
+  (step, nearest, wider) =
+    each(("0.25", "13.75", "14.00"), ("0.29", "13.63", "13.92"), ("10", "10", "20.00"))
+  with_tool(() => {
+    expect run_command("corners mic.json --gap {nearest}").exit_code == 1
+    expect_rounds_to(step, wider)
+  })
+}
+
+test "a rounded gap has its own cautions, and not those of the smallest" with scenarios {
+  with_tool(() => {
+    expect run_with_no_margin("gap").stdout.contains("Caution: the margin")
+    expect not run_with_no_margin("gap --step 2.5").stdout.contains("Caution")
+    wide = run_with_no_margin("gap --step 60").stdout
+    expect wide.count("Caution") == 1 and wide.contains("roughly 2% too high")
+  })
+}
+
+const tiny_foil = """
+  \{
+    "foil": \{ "radius_mm": 0.09, "tension_n_per_m": 100 }, "gap_um": 5,
+    "backplate": \{ "radius_mm": 0.08 }, "bias_v": 12, "margin_percent": 50
+  }
+  """
+
+test "gap recommends nothing if rounding takes it past the foil's radius" with scenarios {
+  stdout = "No multiple of 100.00 µm up to the foil's radius will do.\n"
+  with_tool(() => {
+    expect run_command("gap --step 100 -", input: tiny_foil)
+      == CommandResult { exit_code: 1, stdout }
+  })
+}
+
+test "a design that's refused, or has no gap, gets the same answer with a step" with scenarios {
+  (from, to, exit_code) = each(("50", "1000000", 1), ("4.45", "0.09", 2))
+  with_tool(() => {
+    answer = run_edited("gap --step 100", from, to)
+    expect answer.exit_code == exit_code and answer == run_edited("gap", from, to)
+  })
+}
+
+test "the commands that recommend no gap ignore --step" with scenarios {
+  with_tool(
+    () => for command in ["solve", "shape", "curve", "corners"] {
+      expect run_command("{command} --step 2.5 mic.json") == run_command("{command} mic.json")
+    }
+  )
+}
+
+test "every command refuses a step that's out of range, or not in hundredths" with scenarios {
+  with_tool(
+    () => for command in commands + ["search"] {
+      for step in ["0", "-0.5", "100.01"] {
+        expect run_command("{command} --step {step} mic.json")
+          == refusal("--step: must be from 0.01 to 100 (see --help)")
+      }
+
+      for step in ["0.125", "0.009", "0.50000000000000000001", "NaN", "thin"] {
+        expect run_command("{command} --step {step} mic.json")
+          == refusal("--step has to be a number with at most 2 decimal places (see --help)")
+      }
     }
   )
 }

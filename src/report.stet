@@ -4,6 +4,7 @@ import ./branch
 import ./candidates { Candidate }
 import ./corners { Corner }
 import ./design { Design, Search }
+import ./gap_search { Step }
 import ./margin { Trial }
 import ./operating { OperatingPoint, Solution }
 import ./rating { Rating }
@@ -93,6 +94,10 @@ pub fn recommendation(chosen: Design, solved: [Corner]) -> Text {
 
 pub fn no_gap(drawn: Design) -> Text {
   "No gap up to the foil's radius keeps a margin of {drawn.margin_percent}% at every corner.\n"
+}
+
+pub fn no_multiple(step: Step) -> Text {
+  "No multiple of {step} µm up to the foil's radius will do.\n"
 }
 
 pub fn corner_list(drawn: Design, solved: [Corner]) -> Text {

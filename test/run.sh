@@ -33,6 +33,7 @@ check 0 '^4.5000000,0$' shape disc.json --rings 100000
 check 0 '^459.52.*,stable$' curve disc.json --rings 100000
 check 0 'Recommended gap: 13.33 ' gap disc.json --rings 100000
 check 0 'Recommended gap: 13.33 ' search disc.json --rings 100000
+check 0 'Recommended gap: 15.00 ' gap disc.json --rings 100000 --step 2.5
 check 0 '1 of 1' corners disc.json --rings 100000
 check 2 'no such file or folder' solve missing.json
 check 0 usage --help
