@@ -4,7 +4,7 @@ import ./backplate { Backplate }
 import ./capsule { RingCount }
 import ./corners
 import ./design { BadDesign, Choices, Design, Foil, Search }
-import ./gap_search { Hundredths, with_gap }
+import ./gap_search { Hundredths, Step, with_gap }
 import ./operating
 import ./rating { Rating }
 
@@ -17,7 +17,7 @@ pub data Pair { tension_n_per_m: Positive, backplate_radius_mm: Positive }
 
 pub type Outcome = refused(reason: Text) | no_gap | rated(Rating)
 
-pub fn try_all(drawn: Design, ring_count: RingCount) -> List<Candidate> {
+pub fn try_all(drawn: Design, step: Step, ring_count: RingCount) -> List<Candidate> {
   // No candidate's solver failure is passed over.
   claim if succeeds { operating.solve never failed }
 
@@ -27,13 +27,18 @@ pub fn try_all(drawn: Design, ring_count: RingCount) -> List<Candidate> {
 
   claim if succeeds {
     drawn.foil.mass_g_per_m2 is some(given) and every candidate in result {
-      identical(candidate.outcome, try_one(with_pair(drawn, candidate.pair), given, ring_count))
+      identical(
+        candidate.outcome,
+        try_one(with_pair(drawn, candidate.pair), given, step, ring_count),
+      )
     }
   }
 
   mass = drawn.foil.mass_g_per_m2 else fail BadDesign { reason: "search needs foil.mass_g_per_m2" }
-  pairs(drawn)
-    .map(pair => Candidate { pair, outcome: try_one(with_pair(drawn, pair), mass, ring_count) })
+  pairs(drawn).map(pair => Candidate {
+    pair,
+    outcome: try_one(with_pair(drawn, pair), mass, step, ring_count),
+  })
 }
 
 // The tension changes fastest.
@@ -89,20 +94,20 @@ pub fn with_pair(drawn: Design, pair: Pair) -> Design {
 }
 
 // A refusal is this candidate's alone, but a solver failure ends the search.
-fn try_one(drawn: Design, mass: Positive, ring_count: RingCount) -> Outcome {
+fn try_one(drawn: Design, mass: Positive, step: Step, ring_count: RingCount) -> Outcome {
   claim if succeeds { operating.solve never failed }
   claim if succeeds and result is :rated(figures) {
     figures.is_of(corners.solve_all(with_gap(drawn, figures.gap), ring_count), mass)
   }
 
   claim if succeeds and result is :rated(figures) {
-    choose_gap(drawn, mass, ring_count) == figures.gap
+    choose_gap(drawn, mass, step, ring_count) == figures.gap
   }
 
-  claim if succeeds and result is :no_gap { choose_gap(drawn, mass, ring_count) is none }
+  claim if succeeds and result is :no_gap { choose_gap(drawn, mass, step, ring_count) is none }
 
   {
-    gap = choose_gap(drawn, mass, ring_count) else return :no_gap
+    gap = choose_gap(drawn, mass, step, ring_count) else return :no_gap
     figures = rating.at_gap(drawn, gap, mass, ring_count) else panic("this gap keeps the margin")
     Outcome.rated(figures)
   } catch BadDesign(bad) {
@@ -110,40 +115,42 @@ fn try_one(drawn: Design, mass: Positive, ring_count: RingCount) -> Outcome {
   }
 }
 
-// The least gap that keeps the margin, or a wider one if that meets the spread limit. The spread is
-// taken to fall as the gap widens, so no wider gap is sought if the cap won't do.
-fn choose_gap(drawn: Design, mass: Positive, ring_count: RingCount) -> Hundredths? {
+// The thinnest spacer that keeps the margin, or a thicker one if that meets the spread limit. The
+// spread is taken to fall as the gap widens, so no wider gap is sought if the cap won't do.
+fn choose_gap(drawn: Design, mass: Positive, step: Step, ring_count: RingCount) -> Hundredths? {
   claim if succeeds {
-    (result is none) == (gap_search.smallest(drawn, ring_count) is none)
+    (result is none) == (gap_search.thinnest_spacer(drawn, step, ring_count) is not :found(_))
   }
 
   claim if succeeds
       and result is some(gap)
-      and gap_search.smallest(drawn, ring_count) is some(first)
+      and gap_search.thinnest_spacer(drawn, step, ring_count) is :found(first)
       and gap != first {
     first < gap <= 10_000
       and will_do(drawn, gap, mass, ring_count)
-      and not will_do(drawn, gap - 1, mass, ring_count)
+      and not will_do(drawn, gap - step.units, mass, ring_count)
       and not will_do(drawn, first, mass, ring_count)
   }
 
-  least = try gap_search.smallest(drawn, ring_count)
-  cap = min(widening_cap, gap_search.widest(drawn))
+  :found(least) = gap_search.thinnest_spacer(drawn, step, ring_count) else return none
+  cap = round_down(min(widening_cap, gap_search.widest(drawn)), step)
   if cap <= least or will_do(drawn, least, mass, ring_count) { return least }
   if not will_do(drawn, cap, mass, ring_count) { return least }
 
   var too_small = least, enough: Hundredths = cap
-  while enough - too_small > 1 {
+  while enough - too_small > step.units {
     invariant least <= too_small < enough <= cap
     invariant will_do(drawn, enough, mass, ring_count)
     invariant not will_do(drawn, too_small, mass, ring_count)
 
-    middle = (too_small + enough) / 2
+    middle = round_down((too_small + enough) / 2, step)
     if will_do(drawn, middle, mass, ring_count) { enough = middle } else { too_small = middle }
   }
 
   enough
 }
+
+fn round_down(gap: Hundredths, step: Step) -> Int { gap - gap % step.units }
 
 // Whether a gap keeps the margin and meets the spread limit.
 fn will_do(drawn: Design, gap: Hundredths, mass: Positive, ring_count: RingCount) -> Bool {

@@ -10,7 +10,7 @@ fn searching(search: Search) -> Design {
 }
 
 fn pairs_tried(search: Search) -> List<(F64, F64)> {
-  try_all(searching(search), 10)
+  try_all(searching(search), 0.01, 10)
     .map(candidate => (candidate.pair.tension_n_per_m, candidate.pair.backplate_radius_mm))
 }
 
@@ -31,13 +31,13 @@ test "the design's gap, and a value that a list replaces, play no part even if t
   sound = searching(Search { tension_n_per_m: [2800.0], backplate_radius_mm: [3.0] })
   var unsound = Design { ..sound, gap_um: 0.5 }
   (unsound.foil.tension_n_per_m, unsound.backplate.radius_mm) = (100.0, 5.0)
-  expect try_all(sound, 10)[0].outcome is :rated(_)
-  expect try_all(unsound, 10) == try_all(sound, 10)
+  expect try_all(sound, 0.01, 10)[0].outcome is :rated(_)
+  expect try_all(unsound, 0.01, 10) == try_all(sound, 0.01, 10)
 }
 
 test "the search goes on past a candidate that's refused, and one with no gap" {
   drawn = searching(Search { tension_n_per_m: [160.0, 160.00001, 3160.0] })
-  [refused, slack, sound] = try_all(drawn, 10) else panic("there are three pairs")
+  [refused, slack, sound] = try_all(drawn, 0.01, 10) else panic("there are three pairs")
   expect refused.outcome == :refused(
     "at the tolerances tension -160, gap -1, bias -2: the tolerance on tension_n_per_m takes it out of range"
   )
@@ -57,9 +57,9 @@ fn first_gap(drawn: Design) -> Hundredths {
 }
 
 // The gap and the verdict of a design's one candidate, under a spread limit.
-fn limited_to(spread_db: F64, take drawn: Design) -> (Int, rating.Verdict) {
+fn limited_to(spread_db: F64, take drawn: Design, step: Step = 0.01) -> (Int, rating.Verdict) {
   drawn.search.max_spread_db = spread_db
-  :rated(figures) = try_all(drawn, 10)[0].outcome else panic("the design has a gap")
+  :rated(figures) = try_all(drawn, step, 10)[0].outcome else panic("the design has a gap")
   (figures.gap, figures.verdict(drawn.search))
 }
 
@@ -82,6 +82,38 @@ test "a gap is widened up to 100 µm or the foil's radius, and otherwise not at 
   drawn.foil.radius_mm = radius_mm
   expect limited_to(spread_at(drawn, cap), drawn) == (cap, :passes)
   expect limited_to(spread_at(drawn, cap + 1), drawn) == (first_gap(drawn), :spread_too_wide)
+}
+
+test "a gap is widened just as far as trying each multiple would take it" (
+  step: Step,
+  target: u16,
+) {
+  drawn = searching(Search {})
+  least = first_gap(drawn)
+  limit = spread_at(drawn, least + target % 10_000)
+  first = least.round_up(step.units)
+  var gap = first
+  while spread_at(drawn, gap) > limit { gap += step.units }
+  if gap == first or gap <= 10_000 {
+    expect limited_to(limit, drawn, step) == (gap, :passes)
+  } else {
+    expect limited_to(limit, drawn, step) == (first, :spread_too_wide)
+  }
+}
+
+test "the cap is the last multiple within 100 µm or the foil's radius" {
+  (radius_mm, cap) = each((4.45, 9000), (0.07, 6000))
+  var drawn = Design { ..searching(Search {}), backplate: Backplate { radius_mm } }
+  drawn.foil.radius_mm = radius_mm
+  expect limited_to(spread_at(drawn, cap), drawn, step: 30) == (cap, :passes)
+  expect limited_to(spread_at(drawn, cap + 1), drawn, step: 30) == (3000, :spread_too_wide)
+}
+
+test "a candidate has no gap if no multiple will do" {
+  var drawn = Design { ..searching(Search {}), backplate: Backplate { radius_mm: 0.08 } }
+  drawn.foil.radius_mm = 0.09
+  expect try_all(drawn, 90, 10)[0].outcome is :rated(_)
+  expect try_all(drawn, 100, 10)[0].outcome == :no_gap
 }
 
 test "a first gap above 100 µm is kept, even if its tolerance would close 100 µm" {

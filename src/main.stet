@@ -96,7 +96,7 @@ fn run(options: Options) -> Answer {
     :curve(file) => curve(read_design(file, options), options.rings)
     :corners(file) => list_corners(read_design(file, options), options.rings)
     :gap(file) => recommend_gap(read_design(file, options), options.step, options.rings)
-    :search(file) => search(read_design(file, options), options.rings)
+    :search(file) => search(read_design(file, options), options.step, options.rings)
   }
 }
 
@@ -192,22 +192,23 @@ fn recommend_gap(drawn: Design, step: Step, ring_count: RingCount) -> Answer {
   }
 }
 
-fn search(drawn: Design, ring_count: RingCount) -> Answer {
+fn search(drawn: Design, step: Step, ring_count: RingCount) -> Answer {
   claim if succeeds { report.candidate_list called }
   claim before report.candidate_list(shown, limits) {
-    identical(shown, candidates.try_all(drawn, ring_count)) and identical(limits, drawn.search)
+    identical(shown, candidates.try_all(drawn, step, ring_count))
+      and identical(limits, drawn.search)
   }
 
   // There's a recommendation just when a candidate passes, and it's the best one at its own gap.
   claim if succeeds { result.is_good == (report.recommendation called) }
   claim if succeeds {
-    result.is_good == any candidate in candidates.try_all(drawn, ring_count) {
+    result.is_good == any candidate in candidates.try_all(drawn, step, ring_count) {
       candidate.passing(drawn.search) is not none
     }
   }
 
   claim before report.recommendation(shown, figures) {
-    candidates.try_all(drawn, ring_count) returns all
+    candidates.try_all(drawn, step, ring_count) returns all
       and candidates.best(all, drawn.search) is some(winner)
       and identical(shown, Design {
         ..candidates.with_pair(drawn, all[winner.index].pair),
@@ -235,7 +236,7 @@ fn search(drawn: Design, ring_count: RingCount) -> Answer {
     }
   }
 
-  tried = candidates.try_all(drawn, ring_count)
+  tried = candidates.try_all(drawn, step, ring_count)
   listed = report.candidate_list(tried, drawn.search)
   best = candidates.best(tried, drawn.search) else return Answer { text: listed, is_good: false }
   chosen =

@@ -1006,3 +1006,91 @@ test "every command refuses a step that's out of range, or not in hundredths" wi
     }
   )
 }
+
+test "search rates each candidate at its rounded gap" with scenarios {
+  input = with_search(
+    `"tension_n_per_m": [2650, 2800], "backplate_radius_mm": [2.4, 2.6], "min_resonance_khz": 20`
+  )
+  stdout = """
+    #  tension  plate    gap  lowest  highest  spread  resonance  verdict
+           N/m     mm     µm   mV/Pa    mV/Pa      dB        kHz
+    1     2650    2.4      -       -        -       -          -  refused
+    2     2800    2.4      -       -        -       -          -  refused
+    3     2650    2.6  13.33  16.593   22.230    2.55      20.34  passes
+    4     2800    2.6  12.90  16.347   21.892    2.54      20.94  passes
+
+    Number 1 is refused: holes[0] reaches the backplate's edge
+    Number 2 is refused: holes[0] reaches the backplate's edge
+
+    Candidates that pass: 2 of 4.
+    The best is number 3, with a tension of 2650 N/m and a backplate radius of 2.6 mm.
+
+    #  tension   gap  bias  pull-in  margin  capacitance  sensitivity  verdict
+           N/m    µm     V        V                   pF        mV/Pa
+    1     -160    -1    -2   308.62  55.87%       11.403       21.682  passes
+    2     +160    -1    -2   327.85  65.58%       11.299       19.097  passes
+    3     -160  +0.5    -2   359.91  81.77%       10.069       18.757  passes
+    4     +160  +0.5    -2   382.34  93.10%       10.009       16.593  passes
+    5     -160    -1    +2   308.62  52.78%       11.442       22.230  passes
+    6     +160    -1    +2   327.85  62.30%       11.331       19.564  passes
+    7     -160  +0.5    +2   359.91  78.17%       10.092       19.199  passes
+    8     +160  +0.5    +2   382.34  89.27%       10.028       16.976  passes
+
+    Corners that keep a margin of 50% at a gap of 13.33 µm: 8 of 8.
+    The worst is number 5, with 52.78%.
+
+    Recommended gap: 13.33 µm
+
+    """
+  with_tool(() => {
+    expect run_command("search --step 0.43 -", input) == CommandResult { stdout }
+  })
+}
+
+test "search widens a gap in whole steps" with scenarios {
+  input = with_search(
+    `"tension_n_per_m": [2800, 3000, 3160], "backplate_radius_mm": [3.6], "max_spread_db": 2`
+  )
+  stdout = """
+    #  tension  plate    gap  lowest  highest  spread  resonance  verdict
+           N/m     mm     µm   mV/Pa    mV/Pa      dB        kHz
+    1     2800    3.6  20.00  8.8430   10.989    1.89      20.94  passes
+    2     3000    3.6  17.50  9.5788   12.005    1.97      21.72  passes
+    3     3160    3.6  17.50  9.1242   11.366    1.91      22.33  passes
+
+    Candidates that pass: 3 of 3.
+    The best is number 2, with a tension of 3000 N/m and a backplate radius of 3.6 mm.
+
+    #  tension   gap  bias  pull-in   margin  capacitance  sensitivity  verdict
+           N/m    µm     V        V                    pF        mV/Pa
+    1     -160    -1    -2   420.26  112.25%       18.964       11.742  passes
+    2     +160    -1    -2   443.31  123.89%       18.900       10.559  passes
+    3     -160  +0.5    -2   474.52  139.66%       17.328       10.639  passes
+    4     +160  +0.5    -2   500.55  152.80%       17.284       9.5788  passes
+    5     -160    -1    +2   420.26  108.05%       18.990       12.005  passes
+    6     +160    -1    +2   443.31  119.46%       18.923       10.792  passes
+    7     -160  +0.5    +2   474.52  134.91%       17.346       10.872  passes
+    8     +160  +0.5    +2   500.55  147.79%       17.300       9.7863  passes
+
+    Corners that keep a margin of 50% at a gap of 17.5 µm: 8 of 8.
+    The worst is number 5, with 108.05%.
+
+    Recommended gap: 17.50 µm
+
+    """
+  with_tool(() => {
+    expect run_command("search --step 2.5 -", input) == CommandResult { stdout }
+  })
+}
+
+// The slacker foil needs 14.37 µm. Its nearest multiple of 7 is 14, which would miss the margin.
+test "the step can change which candidate is best" with scenarios {
+  input = with_search(`"tension_n_per_m": [2800, 3160]`)
+  with_tool(() => {
+    expect run_command("search -", input).stdout.contains("The best is number 1")
+    stdout = run_command("search --step 7 -", input).stdout
+    expect stdout.lines()[2].starts_with("1     2800    3.6  21.00")
+    expect stdout.contains("The best is number 2")
+    expect stdout.ends_with(run_command("gap --step 7 -", input).stdout)
+  })
+}

@@ -44,6 +44,7 @@ radii=$(seq -f '%ge-1' 26 45 | paste -sd, -)
 search="\"search\": { \"tension_n_per_m\": [$tensions], \"backplate_radius_mm\": [$radii] }"
 sed "s/\"gap_um\"/$search, &/" disc.json > search.json
 check 0 'Candidates that pass: 400 of 400' search search.json
+check 0 'Candidates that pass: 400 of 400' search search.json --step 2.5
 
 check_full_disk() {
   code=0
