@@ -118,6 +118,7 @@ fn try_one(drawn: Design, mass: Positive, step: Step, ring_count: RingCount) -> 
 // The thinnest spacer that keeps the margin, or a thicker one if that meets the spread limit. The
 // spread is taken to fall as the gap widens, so no wider gap is sought if the cap won't do.
 fn choose_gap(drawn: Design, mass: Positive, step: Step, ring_count: RingCount) -> Hundredths? {
+  claim if succeeds and result is some(gap) { gap % step.units == 0 }
   claim if succeeds {
     (result is none) == (gap_search.thinnest_spacer(drawn, step, ring_count) is not :found(_))
   }
@@ -140,6 +141,7 @@ fn choose_gap(drawn: Design, mass: Positive, step: Step, ring_count: RingCount) 
   var too_small = least, enough: Hundredths = cap
   while enough - too_small > step.units {
     invariant least <= too_small < enough <= cap
+    invariant too_small % step.units == 0 and enough % step.units == 0
     invariant will_do(drawn, enough, mass, ring_count)
     invariant not will_do(drawn, too_small, mass, ring_count)
 

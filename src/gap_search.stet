@@ -26,11 +26,47 @@ pub fn with_gap(drawn: Design, gap: Hundredths) -> Design {
 // The smallest gap, rounded up to a multiple of the step. The multiple below may be nearer, but it
 // would miss the margin.
 pub fn thinnest_spacer(drawn: Design, step: Step, ring_count: RingCount) -> Spacer {
+  // Rounding never costs a corner its margin.
+  claim if succeeds and result is :found(chosen) {
+    every choice in combinations(drawn.tolerances.varied().size) {
+      if corners.solve(with_gap(drawn, chosen), choice, ring_count) returns corner {
+        corner.passes()
+      }
+    }
+  }
+
+  claim if succeeds and result is :found(chosen) {
+    chosen % step.units == 0
+      and smallest(drawn, ring_count) is some(first)
+      and first <= chosen <= widest(drawn)
+  }
+
+  // From the smallest gap up, no multiple that passes is skipped.
+  claim if succeeds and smallest(drawn, ring_count) is some(first) {
+    every skipped: Hundredths {
+      if first <= skipped <= widest(drawn) and skipped % step.units == 0 {
+        (result is :found(chosen) and chosen <= skipped) or not all_pass(drawn, skipped, ring_count)
+      }
+    }
+  }
+
+  claim if succeeds { (result == :no_gap) == (smallest(drawn, ring_count) is none) }
+  claim if succeeds and step == 0.01 and smallest(drawn, ring_count) is some(first) {
+    result == :found(first)
+  }
+
   least = smallest(drawn, ring_count) else return :no_gap
 
   // The first of these should pass, but it's only tested that a wider gap is always safer.
   var gap = least.round_up(step.units)
   while gap <= widest(drawn) {
+    invariant gap >= least and gap % step.units == 0
+    invariant every skipped: Hundredths {
+      if least <= skipped < gap and skipped % step.units == 0 {
+        not all_pass(drawn, skipped, ring_count)
+      }
+    }
+
     if gap == least or all_pass(drawn, gap, ring_count) { return :found(gap) }
     gap += step.units
   }
@@ -48,6 +84,10 @@ pub fn smallest(drawn: Design, ring_count: RingCount) -> Hundredths? {
     }
   }
 
+  claim if succeeds and result is some(gap) {
+    gap <= widest(drawn) and all_pass(drawn, gap, ring_count)
+  }
+
   claim if succeeds and result is some(gap) and gap > 1 { not all_pass(drawn, gap - 1, ring_count) }
   claim if succeeds {
     (result is none) == not all_pass(drawn, widest(drawn), ring_count)
@@ -61,7 +101,7 @@ pub fn smallest(drawn: Design, ring_count: RingCount) -> Hundredths? {
 
   // A wider gap weakens the pull on every ring, so it can only raise the pull-in voltage.
   while enough - too_small > 1 {
-    invariant 0 <= too_small < enough
+    invariant 0 <= too_small < enough <= widest(drawn)
     invariant all_pass(drawn, enough, ring_count)
     invariant too_small == 0 or not all_pass(drawn, too_small, ring_count)
 

@@ -80,6 +80,10 @@ fn run(options: Options) -> Answer {
   // Whatever the command, no foil is divided by any count but the one that was asked for.
   claim before capsule.Capsule.rings(_, count) { count == options.rings }
 
+  // Gaps are rounded to the step that was asked for.
+  claim before recommend_gap(_, step, _) { step == options.step }
+  claim before search(_, step, _) { step == options.step }
+
   // An answer is always a command's own. Each of those claims that its figures are the design's.
   claim if succeeds {
     solve returned _
@@ -167,6 +171,7 @@ fn recommend_gap(drawn: Design, step: Step, ring_count: RingCount) -> Answer {
 
   claim before report.recommendation(shown, figures) {
     gap_search.thinnest_spacer(drawn, step, ring_count) returns :found(found)
+      and found % step.units == 0
       and identical(shown, Design { ..drawn, gap_um: F64(found) / 100.0 })
       and identical(figures, corners.solve_all(shown, ring_count))
   }
@@ -197,6 +202,13 @@ fn search(drawn: Design, step: Step, ring_count: RingCount) -> Answer {
   claim before report.candidate_list(shown, limits) {
     identical(shown, candidates.try_all(drawn, step, ring_count))
       and identical(limits, drawn.search)
+  }
+
+  // Every gap in a row can be bought.
+  claim before report.candidate_list(shown, _) {
+    every candidate in shown {
+      if candidate.outcome is :rated(figures) { figures.gap % step.units == 0 }
+    }
   }
 
   // There's a recommendation just when a candidate passes, and it's the best one at its own gap.
