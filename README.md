@@ -24,7 +24,8 @@ It can also [search](#searching) for the most sensitive capsule that meets your 
     Sensitivity        8.1672 mV/Pa (-41.76 dB re 1 V/Pa)
 
 `--bias VOLTS` and `--gap MICRONS` replace the design's values, `--rings N` sets how finely the foil
-is divided, and `-` reads the design from standard input.
+is divided, `--step MICRONS` rounds recommended gaps up to a [spacer](#spacers) that you can buy, and
+`-` reads the design from standard input.
 
 The exit code is 1 if `solve` or `corners` finds the margin missed, `gap` finds no gap, `search`
 finds no candidate that passes, or `shape` finds the foil collapsed. It's 2 for bad input, and 3 if
@@ -48,6 +49,21 @@ It's JSON, as in [examples/half-inch.json](examples/half-inch.json). Each name e
 | `back_volume_mm3` | Optional. The air behind the foil, which stiffens it against sound. It's vented, so it doesn't resist pull-in. |
 | `tolerances` | Optional. `{ "minus": …, "plus": … }` for any of `foil_radius_mm`, `tension_n_per_m`, `gap_um`, `backplate_radius_mm`, `profile_depth_percent`, `hole_diameter_mm` and `bias_v`. |
 | `search` | Optional. Any of the lists `tension_n_per_m` and `backplate_radius_mm`, each of 1 to 20 different values, and the limits `min_resonance_khz` and `max_spread_db`. A missing list means the design's own value, and a missing limit sets none. Other commands refuse bad ones, and otherwise ignore them. |
+
+## Spacers
+
+`--step` is a whole number of hundredths of a micron, from 0.01 to 100, and is 0.01 by default. Every
+command refuses any other value, but only `gap` and `search` use it.
+
+`gap` finds the smallest gap to 0.01 µm, and rounds it **up** to a multiple of the step. The example's
+13.76 µm becomes 14.00 with `--step 0.5`. It does with `--step 0.25` too: 13.75 is nearer, but misses
+the margin. To accept a thinner spacer, lower `margin_percent`.
+
+The report's corners and cautions are those at the rounded gap, and the gap's tolerance keeps its size.
+If rounding takes the gap past the widest that `gap` tries, it exits with 1 and prints only a line
+like this:
+
+    No multiple of 100.00 µm up to the foil's radius will do.
 
 ## Searching
 
@@ -77,9 +93,11 @@ bias or damping. Resonance is shown rounded down and spread up, but unrounded fi
 one equal to its limit meets it. The best is the passing candidate whose lowest sensitivity is
 highest, or the earliest in a tie.
 
-A candidate's gap is the one that `gap` recommends. If the spread is too wide there, the search tries
-a cap of 100 µm, or the foil's radius if that's less. If the cap is wider and meets the limit, it takes
-a gap up to the cap that meets the limit where 0.01 µm less doesn't. Otherwise it keeps the first.
+A candidate's gap is the one that `gap` recommends with the same step. If the spread is too wide there,
+the search tries a cap: the last multiple of the step within 100 µm, or the foil's radius if that's
+less. If the cap is wider and meets the limit, it takes a multiple up to the cap that meets the limit
+where one step less doesn't. Otherwise it keeps the first. Candidates are judged at those gaps, so the
+step can change which is best.
 
 That assumes that spread falls as the gap widens, as it nearly always does. Where it dips and rises
 again, a gap that meets the limit can be missed. That can happen near pull-in, if the backplate's
@@ -151,12 +169,16 @@ Proved:
 - A corner's pull-in voltage is solved from its own capsule. It passes just when that keeps the margin
   over its own bias, and the foil doesn't collapse.
 - At a recommended gap every corner passes, and the corners shown with it are your design's at that
-  gap. At 0.01 µm less than `gap` recommends, one fails or has no gap left.
+  gap.
+- Every gap that's recommended, or in a candidate's row, is a whole multiple of your step.
+- Before rounding, `gap` finds a gap that passes, where at 0.01 µm less a corner fails or has no gap
+  left. It recommends the first multiple that passes from there up to the widest that it tries, and
+  says that no multiple will do only if none of those does. A step of 0.01 leaves the gap as found.
 - `search` lists every pair that you asked for exactly once. A candidate's sensitivities and resonance
   are the extremes of its own corners at its gap, and the grounds for its cautions are those corners'.
   The formulas for resonance and spread are only tested.
 - A candidate's gap is the one that `gap` recommends, or else a wider one, of at most 100 µm, that
-  keeps the margin and meets the spread limit where neither the first nor 0.01 µm less does both.
+  keeps the margin and meets the spread limit where neither the first nor one step less does both.
 - `search` recommends a capsule just when a candidate passes. That capsule meets your limits at the gap
   shown, no passing candidate has a higher lowest sensitivity, and no earlier one ties with it.
 - If a capsule holds as solved but wouldn't by its own edge estimate, the text of its report has the
@@ -185,7 +207,7 @@ Only tested:
   below the recommended one passes, and that none does if the foil's radius won't.
 - The order of candidates, which ones are refused and in what words, and that a gap is widened
   whenever the cap would do, and never past the foil's radius.
-- Reading the design, applying `--bias` and `--gap`, and the other reasons to refuse a design.
+- Reading the design, applying `--bias` and `--gap`, and the other reasons to refuse a design or a step.
 - The caution for an edge estimate of 2% or more, the order of cautions, and that none appears
   unearned or twice.
 - The curve's rows, the candidates' rows with their cautions, the rest of a report's text, that this
