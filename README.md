@@ -99,9 +99,10 @@ less. If the cap is wider and meets the limit, it takes a multiple up to the cap
 where one step less doesn't. Otherwise it keeps the first. Candidates are judged at those gaps, so the
 step can change which is best.
 
-That assumes that spread falls as the gap widens, as it nearly always does. Where it dips and rises
-again, a gap that meets the limit can be missed. That can happen near pull-in, if the backplate's
-radius has the only tolerance.
+That assumes that spread falls as the gap widens. Where it dips and rises again, a gap that meets the
+limit can be missed, and a less sensitive capsule recommended, or none. That can happen if the
+backplate's radius has a tolerance, even beside other tolerances and with a margin of 50%. To check a
+candidate whose spread is too wide, run `corners` on it at a few wider gaps.
 
 400 candidates with the example's 8 corners take about a minute. With all 128 corners, each takes up
 to 3 s. The time is roughly in proportion to `--rings`.
@@ -152,45 +153,54 @@ order, and never change a figure, a verdict, a recommended gap or capsule, or an
 and the answer that no gap will do carry none.
 
 The rule for holes won't catch every poor pattern. Seven 1 mm holes crowded on one side put pull-in
-about 2% too high, with no caution.
+about 2% too high, and five of 1.8 mm about 7%, with no caution.
 
 ## What's proved, and what isn't
 
-The proofs start from the design as it was read, and stop at the values that are handed to a report,
-except where its text is named. "Pull-in voltage" below means the one that the solver computes.
+The proofs start from the design and options as they were read. They stop short of a report's text,
+except for two cautions. "Pull-in voltage" below means the one that the solver computes, so a corner
+that passes can still collapse if your margin doesn't cover [the model's errors](#the-model).
 
-Proved:
-- What each command hands to its report is what the solver gives for your design and your bias.
+Proved of a capsule:
+- The figures of `solve`, `shape` and `curve` are the solver's answer for your design.
+- Every command uses your `--rings` for every capsule.
 - A report has a sensitivity only for a bias below the pull-in voltage. A bias that's two billionths
   or more below it gets an operating point, unless the solver fails.
+- The backplate is checked against the foil, and every circle of holes against the backplate's edge,
+  itself and each other circle. The formulas for whether parts fit are only tested.
+
+Proved of corners:
 - A list of corners holds every choice of low or high for the varied quantities, each exactly once.
 - In a corner, each varied quantity is moved by your `minus` or `plus`. That includes every circle of
   holes and every depth of the profile. Everything else is as drawn.
 - A corner's pull-in voltage is solved from its own capsule. It passes just when that keeps the margin
   over its own bias, and the foil doesn't collapse.
+
+Proved of gaps:
 - At a recommended gap every corner passes, and the corners shown with it are your design's at that
   gap.
 - Every gap that's recommended, or in a candidate's row, is a whole multiple of your step.
-- Before rounding, `gap` finds a gap that passes, where at 0.01 µm less a corner fails or has no gap
-  left. It recommends the first multiple that passes from there up to the widest that it tries, and
-  says that no multiple will do only if none of those does. A step of 0.01 leaves the gap as found.
-- `search` lists every pair that you asked for exactly once. A candidate's sensitivities and resonance
-  are the extremes of its own corners at its gap, and the grounds for its cautions are those corners'.
-  The formulas for resonance and spread are only tested.
-- A candidate's gap is the one that `gap` recommends, or else a wider one, of at most 100 µm, that
-  keeps the margin and meets the spread limit where neither the first nor one step less does both.
-- `search` recommends a capsule just when a candidate passes. That capsule meets your limits at the gap
-  shown, no passing candidate has a higher lowest sensitivity, and no earlier one ties with it.
-- If a capsule holds as solved but wouldn't by its own edge estimate, the text of its report has the
-  margin's caution, whichever corner it is. The estimate's accuracy is only tested. For `search`, this
-  and the next cover just the best's corners.
-- If any of a report's capsules is found to have large holes, its text has their caution. Finding
-  them is only tested.
-- Whether `solve`, `corners`, `gap` or `search` counts a design as good depends on its verdicts
-  alone, and not on any caution.
-- Every command divides every foil by the count that `--rings` gives.
-- The backplate is checked against the foil, and every circle of holes against the backplate's edge,
-  itself and each other circle. The formulas for whether parts fit are only tested.
+- Before rounding, `gap` finds a gap that passes where 0.01 µm less doesn't.
+- It rounds that up to the first multiple that passes, so a step of 0.01 changes nothing. It says that
+  no multiple will do only if none passes from there up to the widest gap that it tries. That this
+  widest gap is the foil's radius is only tested.
+
+Proved of `search`:
+- It lists every pair that you asked for exactly once.
+- A candidate's sensitivities and resonance are the extremes of its own corners at its gap.
+- A candidate's gap is the one that `gap` recommends, unless the spread is too wide there. A widened
+  gap is at most 100 µm, and meets both the margin and the spread limit where one step less doesn't.
+- It recommends a capsule just when a candidate passes. That capsule meets your limits, no passing
+  candidate has a higher lowest sensitivity, and no earlier one ties with it. Each is judged only at
+  the gap in its row, so one whose spread is too wide [might pass at another](#searching).
+
+Proved of cautions, in the reports of `solve`, `corners` and `gap`, and for the best of a `search`:
+- If a capsule holds as solved but wouldn't by its own edge estimate, the report has the margin's
+  caution, whichever corner it is. The estimate's accuracy is only tested.
+- If any capsule is found to have large holes, the report has their caution. Finding them is only tested.
+- No caution changes whether a design passes.
+
+Proved of failures:
 - No report is written after a design is refused or the solver fails, and a solver failure exits with 3.
   A refused candidate isn't a refused design, but a solver failure in any candidate ends the search.
 - If writing a report or the help fails, other than by a closed pipe, the exit code is 3.
@@ -203,11 +213,15 @@ Only tested:
 - The physics, and the division into rings with its accuracy. Pull-in, shape, capacitance and
   sensitivity are compared with closed forms, with the known turning point of a plain disc, and with
   a separate slow solver on generated capsules. They haven't been compared with a measured microphone.
-- That a wider gap raises the pull-in voltage. The search relies on this to say that no gap further
-  below the recommended one passes, and that none does if the foil's radius won't.
+- That the solver's shape, capacitance and sensitivity are those at the bias that it's given.
+- That a corner's capacitance and sensitivity are the ones solved for it, and the formulas for resonance
+  and spread. The verdicts of `search` and its choice of the best rest on these.
+- That a wider gap raises the pull-in voltage. `gap` relies on this to say that no smaller multiple
+  passes, and that no gap does if the foil's radius won't.
 - The order of candidates, which ones are refused and in what words, and that a gap is widened
   whenever the cap would do, and never past the foil's radius.
-- Reading the design, applying `--bias` and `--gap`, and the other reasons to refuse a design or a step.
+- Reading the design and options, applying `--bias` and `--gap`, and refusing them for any reason but
+  parts that don't fit.
 - The caution for an edge estimate of 2% or more, the order of cautions, and that none appears
   unearned or twice.
 - The curve's rows, the candidates' rows with their cautions, the rest of a report's text, that this
