@@ -1,5 +1,59 @@
 # Reviews
 
+## 2027-01-08, a second look (7464508)
+
+**One bug was found.** The four gaps in the review below are still for the owner to decide.
+
+### Bug: a raised rim silences both edge cautions, so a gap that collapses is recommended with none
+
+This prints a half-inch capsule with 13 round grooves, whose outer 50 µm is a rim that stands 18 µm
+above the face. Save its output as rim.json.
+
+    import json
+    groove = [(150, 18), (150.1, 218), (300, 218), (300.1, 18)]
+    grooves = [(i * 300 + r, d) for i in range(13) for r, d in groove]
+    rim = [(4400, 18), (4400.1, 0)]
+    profile = [{"radius_mm": r / 1000, "depth_um": d} for r, d in grooves + rim]
+    print(json.dumps({"foil": {"radius_mm": 4.45, "tension_n_per_m": 310}, "gap_um": 2, "bias_v": 200,
+                      "margin_percent": 2, "backplate": {"radius_mm": 4.45, "profile": profile}}))
+
+| Run | Its pull-in | With the full field | Its verdict and cautions |
+|-|-|-|-|
+| `solve`, with `rim = []` | 209.38 V | 199.1 V | passes, "roughly 5% too high" and "the foil may collapse" |
+| `solve rim.json` | 205.17 V | 195.5 V | passes, with **no caution** |
+| `gap rim.json` | 204.08 V | 194.5 V | recommends 1.95 µm, with **no caution** |
+
+**The right answer** has both cautions in all three rows. Each foil collapses below its 200 V bias, and
+each pull-in is about 5% too high for leaving out the field at the edges. README.md says that the
+estimate counts the steps, and has the designer size the margin by it. The rim leaves every groove as
+it was and only brings metal closer, so it can't make the foil safer, and the program's own pull-in
+falls. Yet the estimate drops from 5% to under 2%, and the worse capsule is the one that looks safe.
+It's the estimate that's wrong: I saw no report that broke rules 7 and 8 as judged by it.
+
+It doesn't need grooves or 200 V. With circles of 6, 12, … 78 holes of 0.2 mm at radii of 0.3, 0.6, …
+3.9 mm in their place, the rim removes a caution of 4%. With 17.856 N/m and 48 V, `gap` again recommends
+1.95 µm with no caution. To be hurt, a designer needs a rim much closer to the foil than the face is,
+and a margin of a few percent.
+
+The full-field figures are from a separate finite-element solution of Laplace's equation under the
+bowed foil, with upright walls. It gives the plain disc's 459.52 V as 459.50, and a finer grid moved
+the figures above by about 0.1 V. It can't do holes, so that case rests on the program's two reports.
+
+### What else was tried, with no fault found
+
+- 6,000 dished, grooved, rimmed and rough backplates, with gaps down to 0.01 µm, walls down to 1e-12 mm
+  wide and 10 to 1,000 rings, through `gap`, `solve`, `shape` and `curve`. There was no panic or solver
+  failure, each curve turned once and at pull-in, and no smaller gap that was tried passed.
+- 5,000 patterns of holes, checked hole against hole. Just those that don't fit were refused, and the
+  rest had the right capacitance with no bias.
+- 300 mixes of all seven tolerances. Each corner's row matched `solve` on that capsule written out by
+  hand, and the list's cautions were just those of its capsules.
+- Fifty odd options and JSON values, such as decimal commas, 900-digit numbers, `null` and a name
+  repeated through an escape. Also Danish file names, a folder, and closed input and output.
+- A search with refused candidates among good ones, and the 24 given cases.
+- Large inputs. The capsule above takes 13 s and 362 MB to `solve` with 100,000 rings. `gap` takes 0.1 s
+  for a circle of a million holes, and 2 s for a noisy profile of 2,000 points.
+
 ## 2027-01-08, after `--step` (75a9615)
 
 **No bug was found.** Four known gaps could hurt a user, and are for the owner to decide.
