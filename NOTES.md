@@ -1,7 +1,7 @@
 # Notes
 
 ## Open questions
-- Is it right that `--step` always rounds up? The ticket asks for the nearest multiple, but it rounds the smallest gap that keeps the margin, so a multiple below that breaks rules 4 and 10. With `--step 10`, the example's 13.76 µm would become 10 µm, where the foil collapses at some corners. The ticket doesn't lift those rules, so where the nearest multiple is the narrower one, `gap` and `search` take the wider. To accept a thinner spacer, lower `margin_percent`.
+None.
 
 ## Rules that must always hold
 1. I'm only ever offered an operating point on the stable branch, with the foil clear of the metal.
@@ -28,6 +28,7 @@
 - A few large holes are accepted, with a caution.
 - Sparking doesn't limit the voltage.
 - Gaps are recommended in multiples of `--step`, up to the foil's radius. The design's own gap plays no part, and the gap's tolerance keeps its size in microns. A tolerance that would close every gap up to that radius is refused, whatever the step.
+- `--step` always rounds up, even where the multiple below is nearer, as the margin comes first.
 - `--step` is judged by its exact value, however it's written, so 0.500 and 5e-1 both mean 0.5.
 - A bias within a billionth of the pull-in voltage counts as collapse, even if the margin is 0.
 - A foil that would touch a sharp peak before the turning point collapses there, and that's its pull-in voltage.
