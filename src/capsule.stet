@@ -1,7 +1,7 @@
 // One microphone capsule, as built, and its division into rings.
-import math { pi, tau }
+import math { tau }
 import ./amounts { NonNegative, Positive, exceeds }
-import ./backplate { Backplate, HoleCircle }
+import ./backplate { Backplate }
 
 pub data Capsule {
   foil_radius_mm: Positive,
@@ -25,50 +25,7 @@ pub fn Capsule.flaw(self) -> Text? {
 }
 
 // Where the foil is clamped. A backplate of the same size may come out a hair wider by rounding.
-fn Capsule.rim_mm(self) -> F64 { max(@foil_radius_mm, @backplate.radius_mm) }
-
-// Roughly the share by which the pull-in voltage of these rings is too high, for leaving out the
-// field that spreads past the metal's edges. Each pull here is an area over the square of its gap.
-pub fn Capsule.fringing_error(self, rings: [Ring]) -> F64 {
-  var counted = 0.0, missed = @edge_fringe() + @backplate.holes.sum(holes => @hole_fringe(holes))
-  for ring in rings {
-    metal = ring.electrode else continue
-    pull = metal.area / (metal.inner_gap * metal.outer_gap)
-    counted += pull
-
-    // A face at an angle θ pulls tan θ / θ as hard as its shadow. A wall acts as an edge.
-    slope = (metal.outer_gap - metal.inner_gap) / ring.width
-    if slope != 0.0 { missed += pull * (slope / slope.atan() - 1.0) }
-  }
-
-  (1.0 + missed / counted).sqrt() - 1.0
-}
-
-// An edge pulls as if the metal reached this share of its gap further.
-const fringe_reach = 2.0 / pi
-
-fn Capsule.edge_fringe(self) -> F64 {
-  plate_mm = @backplate.radius_mm
-  gap_mm = @gap_um_at(plate_mm) * 1e-3
-  reached_mm = min(plate_mm + fringe_reach * gap_mm, @rim_mm())
-  pi * (reached_mm.powi(2) - plate_mm.powi(2)) / gap_mm.powi(2)
-}
-
-// The gap can vary along a hole's edge, so this takes the mean from one side to the other.
-fn Capsule.hole_fringe(self, holes: HoleCircle) -> F64 {
-  hole_mm = holes.diameter_mm / 2.0
-  samples = 16
-  var total = 0.0
-  for sample in 0..samples {
-    angle = pi * (F64(sample) + 0.5) / F64(samples)
-    radius_mm = (holes.circle_radius_mm + hole_mm * angle.cos()).hypot(hole_mm * angle.sin())
-    gap_mm = @gap_um_at(radius_mm) * 1e-3
-    unreached_mm = max(hole_mm - fringe_reach * gap_mm, 0.0)
-    total += pi * (hole_mm.powi(2) - unreached_mm.powi(2)) / gap_mm.powi(2)
-  }
-
-  F64(holes.count) * total / F64(samples)
-}
+pub fn Capsule.rim_mm(self) -> F64 { max(@foil_radius_mm, @backplate.radius_mm) }
 
 // One ring of the foil, in SI units. Its load acts at its middle radius.
 pub data Ring {
@@ -118,7 +75,7 @@ fn Capsule.is_over_plate(self, inner_mm: F64, outer_mm: F64) -> Bool {
   @backplate.inner_radius_mm() <= inner_mm and outer_mm <= @backplate.radius_mm
 }
 
-fn Capsule.gap_um_at(self, radius_mm: F64) -> F64 { @gap_um + @backplate.depth_um(radius_mm) }
+pub fn Capsule.gap_um_at(self, radius_mm: F64) -> F64 { @gap_um + @backplate.depth_um(radius_mm) }
 
 fn Capsule.ring_edges_mm(self, count: RingCount) -> List<F64> {
   breaks = @breaks_mm()

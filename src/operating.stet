@@ -2,6 +2,7 @@
 import ./balance { Shape, Varying, cancel, permittivity }
 import ./branch
 import ./capsule { Capsule, Ring, RingCount }
+import ./fringing
 
 // The adiabatic stiffness of air at one atmosphere, in Pa.
 const bulk_modulus = 1.4 * 101_325.0
@@ -29,12 +30,12 @@ pub fn solve(capsule: Capsule, bias: F64, ring_count: RingCount) -> Solution {
   }
 
   claim if succeeds {
-    identical(result.fringing_error, capsule.fringing_error(capsule.rings(ring_count)))
+    identical(result.fringing_error, fringing.estimate(capsule, capsule.rings(ring_count)))
   }
 
   rings = capsule.rings(ring_count)
   pull_in = branch.turning_point(rings).voltage()
-  fringing_error = capsule.fringing_error(rings)
+  fringing_error = fringing.estimate(capsule, rings)
   if not holds(pull_in, bias) { return Solution { pull_in, fringing_error, point: none } }
 
   shape = branch.shape_at(rings, bias)
