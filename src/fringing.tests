@@ -1,4 +1,6 @@
+import ./amounts { NonNegative }
 import ./backplate { ProfilePoint }
+import ./operating { Solution }
 import ./samples { Sketch, plain_disc, profiled }
 
 fn Capsule.fringing(self) -> F64 { estimate(self, @rings(200)) }
@@ -61,4 +63,99 @@ test "fringing at a step or a bevel is close to that of the full field" {
   boss.foil_radius_mm = 1.5
   boss.backplate.radius_mm = 1.5
   expect boss.fringing().is_near(error, 0.0025)
+}
+
+fn Capsule.solved(self) -> Solution { operating.solve(self, 1e6, 100) }
+
+// Some neighbors among 13 circles that are 0.3 mm apart, counted from 1.
+data Band { first: u8, count: u8 }
+
+fn Band.circles(self) -> List<Int> {
+  first = 1 + Int(@first) % 13
+  List.filled_by(1 + Int(@count) % (14 - first), i => first + i)
+}
+
+fn Band.holes(self, diameter_mm: F64) -> List<HoleCircle> {
+  @circles().map(i => HoleCircle { circle_radius_mm: 0.3 * F64(i), count: 6 * i, diameter_mm })
+}
+
+// A level, dished or domed face, with a band of grooves or holes.
+data Face { gap: u8, dish: i8, band: Band, width: u8, is_drilled: Bool }
+
+fn Face.capsule(self) -> Capsule {
+  level_um = 10.0 + F64(@gap) / 4.0
+  width_mm = 0.05 + F64(@width) / 1500.0
+  var points = List<(NonNegative, NonNegative)>()
+  for circle in 1..=13 {
+    outer_mm = 0.3 * F64(circle)
+    land_um = level_um * (1.0 + F64(@dish) / 400.0 * F64(13 - circle) / 13.0)
+    if not @is_drilled and @band.circles().has(circle) {
+      points.push((outer_mm - width_mm, land_um))
+      points.push((outer_mm - width_mm + 1e-4, land_um + 200.0))
+      points.push((outer_mm - 1e-4, land_um + 200.0))
+    }
+
+    points.push((outer_mm, land_um))
+  }
+
+  var capsule = Capsule { ..profiled(points), gap_um: 0.01 }
+  if @is_drilled { capsule.backplate.holes = @band.holes(width_mm) }
+  capsule
+}
+
+// Raised metal in the outer 0.5 mm of the plain disc. It may stop short of the edge, as a ridge.
+data Rim { width: u8, inset: u8?, is_beveled: Bool }
+
+// The rim's depth is this share of the face's.
+fn Rim.added_to(self, take capsule: Capsule, share: F64) -> Capsule {
+  face_um = capsule.backplate.depth_um(4.0)
+  outer_mm = @inset.map(inset => 4.45 - F64(inset) / 2000.0) else 4.5
+  inner_mm = outer_mm - 0.01 - F64(@width) / 1000.0
+  wall_mm = if @is_beveled { 0.04 } else { 1e-4 }
+  capsule.backplate.profile = capsule.backplate.profile + [
+    ProfilePoint { radius_mm: inner_mm - wall_mm, depth_um: face_um },
+    ProfilePoint { radius_mm: inner_mm, depth_um: share * face_um },
+    ProfilePoint { radius_mm: outer_mm, depth_um: share * face_um },
+    ProfilePoint { radius_mm: outer_mm + wall_mm, depth_um: face_um },
+  ]
+
+  capsule
+}
+
+// The field closes over holes this narrow, so the true pull-in voltage is the undrilled plate's.
+test "the estimate covers what holes narrower than the gap add to the pull-in voltage" (
+  band: Band,
+  rim: Rim,
+  height: u8,
+) {
+  solid = rim.added_to(profiled([(0.0, 400.0)]), F64(height) / 255.0)
+  var drilled = copy solid
+  drilled.backplate.holes = band.holes(0.1)
+  solved = drilled.solved()
+  expect solved.fringing_error >= 0.9 * (solved.pull_in / solid.solved().pull_in - 1.0)
+}
+
+// Raises the rim a little at a time, until it takes 5% off the pull-in voltage.
+fn expect_rim_hides_nothing(face: Face, rim: Rim) {
+  rest = face.capsule().solved()
+  var share = 0.8
+  loop {
+    rimmed = rim.added_to(face.capsule(), share).solved()
+    if rimmed.pull_in < 0.95 * rest.pull_in { return }
+    expect rimmed.fringing_error >= 0.9 * rest.fringing_error
+    share *= 0.75
+  }
+}
+
+test "a rim that barely moves the pull-in voltage barely lowers the estimate" (
+  face: Face,
+  rim: Rim,
+) {
+  expect_rim_hides_nothing(face, rim)
+}
+
+test "nor does a rim at the clamp, wherever the grooves or holes are" {
+  band = Band { first: each(0, 4, 8), count: each(4, 12) }
+  face = Face { gap: 40, dish: each(0, 100), band, width: 150, is_drilled: each(false, true) }
+  expect_rim_hides_nothing(face, Rim { width: 60, inset: none, is_beveled: false })
 }
