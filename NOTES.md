@@ -19,11 +19,13 @@ None.
 13. Every gap that I'm recommended, or shown in a candidate's row, is a whole multiple of my step.
 14. The figures and cautions shown with a gap are those at that very gap.
 15. Leaving out `--step` is the same as giving 0.01, which rounds nothing.
+16. Metal that barely moves the pull-in voltage, such as a narrow rim, doesn't hide the cautions that the rest of my backplate earns.
 
 ## Other rules
 - The margin is measured against the bias, and a corner's against that corner's own bias.
 - Sensitivity is open-circuit, at constant charge.
 - The field at the edges stays out of the solution. A capsule earns a caution if its estimate reaches 2%.
+- That estimate is never below the one for a flat foil over the backplate as drawn, even where that's known to be too high.
 - No estimate is taken off a verdict or a recommended gap. The margin has to cover the model's errors.
 - A few large holes are accepted, with a caution.
 - Sparking doesn't limit the voltage.

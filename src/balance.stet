@@ -43,6 +43,12 @@ pub fn Shape.center(self) -> F64 { @deflections[0].value }
 
 pub fn Shape.voltage(self) -> F64 { @drive.sqrt() }
 
+// How fast a ring moves as the shape goes on along its branch, which leaves the rim in place. Only
+// the ratios between rings mean anything.
+pub fn Shape.speed(self, ring: Size) -> F64 {
+  @deflections[ring].by_drive * @rim.by_center - @deflections[ring].by_center * @rim.by_drive
+}
+
 // Whether the foil springs back from every small disturbance. The derivatives by the center are
 // positive multiples of the stiffness matrix's leading minors, so this is Sylvester's criterion.
 pub fn Shape.is_stable(self) -> Bool {

@@ -135,7 +135,7 @@ fn try_step(rings: [Ring], from: Shape, stride: F64) -> Shape? {
   var leader = 0, leader_speed = 0.0, fastest = 0.0
   for i, deflection in from.deflections {
     electrode = rings[i].electrode else continue
-    speed = deflection.by_center * center_speed + deflection.by_drive * drive_speed
+    speed = from.speed(i)
     closing = speed.abs() / (electrode.gap - deflection.value)
     if closing > fastest { (leader, leader_speed, fastest) = (i, speed, closing) }
   }

@@ -3,7 +3,7 @@ import ./backplate { ProfilePoint }
 import ./operating { Solution }
 import ./samples { Sketch, plain_disc, profiled }
 
-fn Capsule.fringing(self) -> F64 { estimate(self, @rings(200)) }
+fn Capsule.fringing(self) -> F64 { operating.solve(self, 1e6, 200).fringing_error }
 
 test "fringing is nothing for a plain disc, and fills in holes that are narrower than the gap" {
   var capsule = plain_disc()
@@ -141,8 +141,17 @@ fn expect_rim_hides_nothing(face: Face, rim: Rim) {
   var share = 0.8
   loop {
     rimmed = rim.added_to(face.capsule(), share).solved()
-    if rimmed.pull_in < 0.95 * rest.pull_in { return }
-    expect rimmed.fringing_error >= 0.9 * rest.fringing_error
+    moved = 1.0 - rimmed.pull_in / rest.pull_in
+    if moved > 0.05 { return }
+
+    // The estimate is rough, so it may slip by 3%. And as the rim takes a part in the collapse, the
+    // rest's edges really do matter less.
+    expect rimmed.fringing_error >= (0.97 - 10.0 * moved) * rest.fringing_error
+
+    // But that never makes the worse capsule look the safer. The two have different rings, which
+    // leaves their pull-in voltages uncertain by 0.01%.
+    expect rimmed.pull_in / (1.0 + rimmed.fringing_error)
+      <= 1.0001 * rest.pull_in / (1.0 + 0.97 * rest.fringing_error)
     share *= 0.75
   }
 }
@@ -158,4 +167,43 @@ test "nor does a rim at the clamp, wherever the grooves or holes are" {
   band = Band { first: each(0, 4, 8), count: each(4, 12) }
   face = Face { gap: 40, dish: each(0, 100), band, width: 150, is_drilled: each(false, true) }
   expect_rim_hides_nothing(face, Rim { width: 60, inset: none, is_beveled: false })
+}
+
+test "nor does a wide rim around a dome, whose top is closer than the face by the rim" {
+  band = Band { first: 3, count: 8 }
+  face = Face { gap: 0, dish: each(-47, -128), band, width: 120, is_drilled: false }
+  expect_rim_hides_nothing(face, Rim { width: 222, inset: none, is_beveled: true })
+}
+
+// Upright walls, as (outer radius, gap) for each level from the center outward.
+fn terraced(tension_n_per_m: F64, levels: [(F64, F64)]) -> Capsule {
+  var points = List<(NonNegative, NonNegative)>(), inner_mm = 0.0
+  for (outer_mm, gap_um) in levels {
+    points.extend([(inner_mm + 5e-6, gap_um - 1.0), (outer_mm - 5e-6, gap_um - 1.0)])
+    inner_mm = outer_mm
+  }
+
+  var capsule = Capsule { ..profiled(points), foil_radius_mm: 4.45, tension_n_per_m, gap_um: 1.0 }
+  capsule.backplate.radius_mm = 4.45
+  capsule
+}
+
+// These voltages come from solving Laplace's equation under the bowed foil, on a grid.
+test "the estimate is as close as README.md says for grooves, with and without a rim" {
+  (rim_um, full_field) = each((20.0, 198.87), (2.0, 195.44))
+  var levels = List<(F64, F64)>()
+  for i in 0..26 {
+    levels.push((0.15 * F64(i + 1), if i % 2 == 0 { 20.0 } else { 220.0 }))
+  }
+
+  levels.extend([(4.4, 20.0), (4.45, rim_um)])
+  solved = terraced(310.0, levels).solved()
+  expect solved.fringing_error.is_near(solved.pull_in / full_field - 1.0, 0.003)
+}
+
+test "the estimate for a thin ridge is within a quarter of the full field's" {
+  (width_mm, full_field) = each((0.1, 1874.6), (0.01, 3199.6), (0.0004, 3739.4))
+  ridge = [(2.0 - width_mm / 2.0, 120.0), (2.0 + width_mm / 2.0, 20.0), (4.45, 120.0)]
+  solved = terraced(3000.0, ridge).solved()
+  expect (solved.fringing_error / (solved.pull_in / full_field - 1.0)).is_near(1.0, 0.25)
 }

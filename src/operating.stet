@@ -30,12 +30,20 @@ pub fn solve(capsule: Capsule, bias: F64, ring_count: RingCount) -> Solution {
   }
 
   claim if succeeds {
-    identical(result.fringing_error, fringing.estimate(capsule, capsule.rings(ring_count)))
+    identical(
+      result.fringing_error,
+      fringing.estimate(
+        capsule,
+        capsule.rings(ring_count),
+        branch.turning_point(capsule.rings(ring_count)),
+      ),
+    )
   }
 
   rings = capsule.rings(ring_count)
-  pull_in = branch.turning_point(rings).voltage()
-  fringing_error = fringing.estimate(capsule, rings)
+  turn = branch.turning_point(rings)
+  pull_in = turn.voltage()
+  fringing_error = fringing.estimate(capsule, rings, turn)
   if not holds(pull_in, bias) { return Solution { pull_in, fringing_error, point: none } }
 
   shape = branch.shape_at(rings, bias)
