@@ -1219,3 +1219,137 @@ test "a rim on a plain face gets no caution" with scenarios {
     expect run_command("gap -", input: rimmed(590)) == CommandResult { stdout }
   })
 }
+
+// With 3160 N/m, its spread is 1.21 dB at its first gap, 1.09 dB near 18 µm and 1.46 dB at 100 µm.
+fn dipping(members: Str) -> Text {
+  with_search(members)
+    .replace(`"radius_mm": 3.6,` + "\n", `"radius_mm": 3,`)
+    .replace(`"stray_capacitance_pf": 1.5`, `"stray_capacitance_pf": 5`)
+    .replace(`"minus": 1, "plus": 0.5`, `"minus": 0.1, "plus": 0.1`)
+    .replace(
+      `"bias_v": { "minus": 2, "plus": 2 }`,
+      `"backplate_radius_mm": { "minus": 0.1, "plus": 0.1 }`,
+    )
+}
+
+test "search widens a gap into a dip in the spread, though 100 µm wouldn't do" with scenarios {
+  input = dipping(`"tension_n_per_m": [3160, 6000], "max_spread_db": 1.15`)
+  stdout = """
+    #  tension  plate    gap  lowest  highest  spread  resonance  verdict
+           N/m     mm     µm   mV/Pa    mV/Pa      dB        kHz
+    1     3160      3  13.45  11.731   13.392    1.15      22.33  passes
+    2     6000      3   9.52  9.7118   10.621    0.78      31.15  passes
+
+    Candidates that pass: 2 of 2.
+    The best is number 1, with a tension of 3160 N/m and a backplate radius of 3 mm.
+
+    #  tension   gap  plate  pull-in  margin  capacitance  sensitivity  verdict
+           N/m    µm     mm        V                   pF        mV/Pa
+    1     -160  -0.1   -0.1   354.23  77.11%       13.852       13.324  passes
+    2     +160  -0.1   -0.1   372.64  86.32%       13.777       11.977  passes
+    3     -160  +0.1   -0.1   361.42  80.71%       13.634       13.044  passes
+    4     +160  +0.1   -0.1   380.21  90.10%       13.564       11.731  passes
+    5     -160  -0.1   +0.1   342.51  71.25%       16.441       13.392  passes
+    6     +160  -0.1   +0.1   360.32  80.16%       16.346       12.032  passes
+    7     -160  +0.1   +0.1   349.50  74.75%       16.177       13.112  passes
+    8     +160  +0.1   +0.1   367.67  83.83%       16.088       11.786  passes
+
+    Corners that keep a margin of 50% at a gap of 13.45 µm: 8 of 8.
+    The worst is number 5, with 71.25%.
+
+    Recommended gap: 13.45 µm
+
+    """
+  with_tool(() => {
+    expect run_command("search -", input) == CommandResult { stdout }
+  })
+}
+
+test "search finds the first spacer in a narrow dip" with scenarios {
+  input = dipping(`"max_spread_db": 1.093`)
+  stdout = """
+    #  tension  plate    gap  lowest  highest  spread  resonance  verdict
+           N/m     mm     µm   mV/Pa    mV/Pa      dB        kHz
+    1     3160      3  17.50  8.2250   9.3267    1.10      22.33  passes
+
+    Candidates that pass: 1 of 1.
+    The best is number 1, with a tension of 3160 N/m and a backplate radius of 3 mm.
+
+    #  tension   gap  plate  pull-in   margin  capacitance  sensitivity  verdict
+           N/m    µm     mm        V                    pF        mV/Pa
+    1     -160  -0.1   -0.1   508.91  154.45%       10.548       9.2387  passes
+    2     +160  -0.1   -0.1   535.37  167.68%       10.525       8.3522  passes
+    3     -160  +0.1   -0.1   517.02  158.51%       10.429       9.0967  passes
+    4     +160  +0.1   -0.1   543.90  171.95%       10.406       8.2250  passes
+    5     -160  -0.1   +0.1   492.76  146.38%       12.472       9.3267  passes
+    6     +160  -0.1   +0.1   518.37  159.18%       12.442       8.4307  passes
+    7     -160  +0.1   +0.1   500.63  150.31%       12.329       9.1859  passes
+    8     +160  +0.1   +0.1   526.66  163.33%       12.301       8.3047  passes
+
+    Corners that keep a margin of 50% at a gap of 17.5 µm: 8 of 8.
+    The worst is number 5, with 146.38%.
+
+    Recommended gap: 17.50 µm
+
+    """
+  with_tool(() => {
+    expect run_command("search --step 0.5 -", input) == CommandResult { stdout }
+  })
+}
+
+test "a candidate keeps its first gap if the dip doesn't reach the limit" with scenarios {
+  input = dipping(`"tension_n_per_m": [3160, 6000], "max_spread_db": 1.08`)
+  stdout = """
+    #  tension  plate    gap  lowest  highest  spread  resonance  verdict
+           N/m     mm     µm   mV/Pa    mV/Pa      dB        kHz
+    1     3160      3  12.21  13.442   15.457    1.22      22.33  spread too wide
+    2     6000      3   9.52  9.7118   10.621    0.78      31.15  passes
+
+    Candidates that pass: 1 of 2.
+    The best is number 2, with a tension of 6000 N/m and a backplate radius of 3 mm.
+
+    #  tension   gap  plate  pull-in  margin  capacitance  sensitivity  verdict
+           N/m    µm     mm        V                   pF        mV/Pa
+    1     -160  -0.1   -0.1   311.18  55.59%       19.318       10.610  passes
+    2     +160  -0.1   -0.1   319.59  59.79%       19.237       9.9980  passes
+    3     -160  +0.1   -0.1   319.81  59.90%       18.879       10.300  passes
+    4     +160  +0.1   -0.1   328.45  64.22%       18.805       9.7118  passes
+    5     -160  -0.1   +0.1   300.13  50.06%       23.051       10.621  passes
+    6     +160  -0.1   +0.1   308.25  54.12%       22.944       10.003  passes
+    7     -160  +0.1   +0.1   308.51  54.25%       22.511       10.308  passes
+    8     +160  +0.1   +0.1   316.85  58.42%       22.414       9.7147  passes
+
+    Corners that keep a margin of 50% at a gap of 9.52 µm: 8 of 8.
+    The worst is number 5, with 50.06%.
+
+    Recommended gap: 9.52 µm
+
+    """
+  with_tool(() => {
+    expect run_command("search -", input) == CommandResult { stdout }
+  })
+}
+
+test "gap rounds up to 20 µm, though 10 µm is nearer" with scenarios {
+  stdout = """
+    #  tension   gap  bias  pull-in   margin  capacitance  sensitivity  verdict
+           N/m    µm     V        V                    pF        mV/Pa
+    1     -160    -1    -2   526.11  165.71%       16.377       9.4927  passes
+    2     +160    -1    -2   553.46  179.52%       16.346       8.5961  passes
+    3     -160  +0.5    -2   585.50  195.70%       15.167       8.7284  passes
+    4     +160  +0.5    -2   615.93  211.08%       15.144       7.9088  passes
+    5     -160    -1    +2   526.11  160.45%       16.391       9.6969  passes
+    6     +160    -1    +2   553.46  173.99%       16.358       8.7799  passes
+    7     -160  +0.5    +2   585.50  189.85%       15.177       8.9139  passes
+    8     +160  +0.5    +2   615.93  204.92%       15.153       8.0760  passes
+
+    Corners that keep a margin of 50% at a gap of 20 µm: 8 of 8.
+    The worst is number 5, with 160.45%.
+
+    Recommended gap: 20.00 µm
+
+    """
+  with_tool(() => {
+    expect run_command("gap --step 10 mic.json") == CommandResult { stdout }
+  })
+}
