@@ -133,6 +133,17 @@ fn choose_gap(drawn: Design, mass: Positive, step: Step, ring_count: RingCount) 
       and not will_do(drawn, first, mass, ring_count)
   }
 
+  // Wherever a long stretch of gaps will do, the chosen gap does too, and is no wider than any.
+  claim if succeeds
+      and result is some(gap)
+      and gap_search.thinnest_spacer(drawn, step, ring_count) is :found(first) {
+    every stretch: Stretch {
+      if first <= stretch.from and stretch.is_long_and_good(drawn, mass, step, ring_count) {
+        gap <= stretch.from and will_do(drawn, gap, mass, ring_count)
+      }
+    }
+  }
+
   :found(least) = gap_search.thinnest_spacer(drawn, step, ring_count) else return none
   cap = round_down(min(widening_cap, gap_search.widest(drawn)), step)
   if cap <= least or will_do(drawn, least, mass, ring_count) { return least }
@@ -150,6 +161,29 @@ fn choose_gap(drawn: Design, mass: Positive, step: Step, ring_count: RingCount) 
   }
 
   enough
+}
+
+// The multiples of the step from one to another.
+data Stretch { from: Hundredths, to: Hundredths }
+
+// They all will do, and they end at the cap or lie between gaps that are over 10% apart.
+spec fn Stretch.is_long_and_good(
+  self,
+  drawn: Design,
+  mass: Positive,
+  step: Step,
+  ring_count: RingCount,
+) -> Bool {
+  most = min(10_000, gap_search.widest(drawn))
+  @from <= @to <= most
+    and @from % step.units == 0
+    and @to % step.units == 0
+    and (@to + step.units > most or 10 * (@to + step.units) > 11 * (@from - step.units))
+    and every gap: Hundredths {
+      if @from <= gap <= @to and gap % step.units == 0 {
+        will_do(drawn, gap, mass, ring_count) returns true
+      }
+    }
 }
 
 fn round_down(gap: Hundredths, step: Step) -> Int { gap - gap % step.units }

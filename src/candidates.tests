@@ -142,6 +142,49 @@ test "a spread that dips under its limit and rises again by the cap is too wide"
   expect limited_to(0.02, drawn) == (first, :spread_too_wide)
 }
 
+// A tolerance on the backplate's radius can make the spread dip, and rise again before the cap.
+data Dip { plate: u8, stray: u8, margin: u8, has_loose_gap: Bool }
+
+fn Dip.design(self) -> Design {
+  var drawn = searching(Search {})
+  drawn.backplate.radius_mm = 2.7 + F64(@plate) / 200.0
+  drawn.stray_capacitance_pf = F64(@stray) / 20.0
+  drawn.margin_percent = F64(@margin % 60)
+  drawn.tolerances = Tolerances { backplate_radius_mm: Tolerance { minus: 0.1, plus: 0.1 } }
+  if @has_loose_gap {
+    drawn.tolerances.gap_um = Tolerance { minus: 0.1, plus: 0.1 }
+  }
+
+  drawn
+}
+
+type CoarseStep = Step where 0.4 <= it <= 3  // Every multiple is solved, so finer ones are slow.
+
+test "no long stretch of good gaps is passed over, wherever the spread dips" (
+  dip: Dip,
+  step: CoarseStep,
+  rank: u8,
+) {
+  (drawn, units) = (dip.design(), step.units)
+  first = first_gap(drawn).round_up(units)
+  spreads = List.filled_by((10_000 - first) / units + 1, i => spread_at(drawn, first + i * units))
+  limit = spreads.sorted()[Int(rank) % spreads.size]
+  (gap, verdict) = limited_to(limit, drawn, step)
+  chosen = (gap - first) / units
+  expect (verdict == :passes) == (spreads[chosen] <= limit)
+  expect chosen == 0 or spreads[chosen] <= limit < spreads[chosen - 1]
+
+  var too_wide = first - units
+  for i, spread in spreads {
+    tried = first + i * units
+    if spread > limit {
+      too_wide = tried
+    } else if i == spreads.size - 1 or 10 * (tried + units) > 11 * too_wide {
+      expect verdict == :passes and gap <= too_wide + units
+    }
+  }
+}
+
 type Level = Int where 1 <= it <= 3
 
 // A candidate's figures, from so few values that ties are common.
