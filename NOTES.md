@@ -20,6 +20,7 @@ None.
 14. The figures and cautions shown with a gap are those at that very gap.
 15. Leaving out `--step` is the same as giving 0.01, which rounds nothing.
 16. Metal that barely moves the pull-in voltage, such as a narrow rim, doesn't hide the cautions that the rest of my backplate earns.
+17. If my margin and spread limit are met over a stretch of gaps between a candidate's first gap and the cap, too long for leaps of 10% or one step to skip, its gap meets them too, and is no wider than that stretch's first multiple.
 
 ## Other rules
 - The margin is measured against the bias, and a corner's against that corner's own bias.

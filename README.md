@@ -94,18 +94,18 @@ one equal to its limit meets it. The best is the passing candidate whose lowest 
 highest, or the earliest in a tie.
 
 A candidate's gap is the one that `gap` recommends with the same step. If the spread is too wide there,
-the search tries a cap: the last multiple of the step within 100 µm, or the foil's radius if that's
-less. If the cap is wider and meets the limit, it takes a multiple up to the cap that meets the limit
-where one step less doesn't. Otherwise it keeps the first. Candidates are judged at those gaps, so the
-step can change which is best.
+the search looks for the smallest multiple that keeps the margin and meets the limit, up to a cap: the
+last multiple of the step within 100 µm, or the foil's radius if that's less. If it finds none, it
+keeps the first. Candidates are judged at those gaps, so the step can change which is best.
 
-That assumes that spread falls as the gap widens. Where it dips and rises again, a gap that meets the
-limit can be missed, and a less sensitive capsule recommended, or none. That can happen if the
-backplate's radius has a tolerance, even beside other tolerances and with a margin of 50%. To check a
-candidate whose spread is too wide, run `corners` on it at a few wider gaps.
+Spread can dip and rise again as the gap widens. The search tries gaps that are at most 10% or one step
+apart, whichever is more, and narrows the first that will do to one where a step less won't. So it can
+miss a stretch of good gaps only if the multiples on either side of it are within 10% of each other.
+The candidate then gets a wider gap, or is called `spread too wide`. Such narrow dips do occur near
+pull-in, if the backplate's radius has a tolerance.
 
-400 candidates with the example's 8 corners take about a minute. With all 128 corners, each takes up
-to 3 s. The time is roughly in proportion to `--rings`.
+400 candidates with the example's 8 corners take 20 s, or about 45 s if no gap meets the spread limit.
+With all 128 corners, each takes 1 to 4 s. The time is roughly in proportion to `--rings`.
 
 ## The model
 
@@ -210,13 +210,17 @@ Proved of `search`:
 - A candidate's sensitivities and resonance are the extremes of its own corners at its gap.
 - A candidate's gap is the one that `gap` recommends, unless the spread is too wide there. A widened
   gap is at most 100 µm, and meets both the margin and the spread limit where one step less doesn't.
+- If both are met over a stretch of multiples between the first gap and the cap, the candidate's gap
+  meets them too, and is no wider than the stretch's first. That's for any stretch that ends at the
+  cap, or whose neighbors on either side are more than 10% apart.
 - It recommends a capsule just when a candidate passes. That capsule meets your limits, no passing
   candidate has a higher lowest sensitivity, and no earlier one ties with it. Each is judged only at
-  the gap in its row, so one whose spread is too wide [might pass at another](#searching).
+  the gap in its row, so it might do better in [a narrower stretch](#searching) that was missed.
 
 Proved of cautions, in the reports of `solve`, `corners` and `gap`, and for the best of a `search`:
 - If a capsule holds as solved but wouldn't by its own edge estimate, the report has the margin's
-  caution, whichever corner it is. The estimate's accuracy is only tested.
+  caution, whichever corner it is. The estimate's accuracy is only tested, and so is that a rim
+  doesn't hide a caution.
 - If any capsule is found to have large holes, the report has their caution. Finding them is only tested.
 - No caution changes whether a design passes.
 
@@ -238,8 +242,8 @@ Only tested:
   and spread. The verdicts of `search` and its choice of the best rest on these.
 - That a wider gap raises the pull-in voltage. `gap` relies on this to say that no smaller multiple
   passes, and that no gap does if the foil's radius won't.
-- The order of candidates, which ones are refused and in what words, and that a gap is widened
-  whenever the cap would do, and never past the foil's radius.
+- The order of candidates, which ones are refused and in what words, and that a gap is never widened
+  past the foil's radius.
 - Reading the design and options, applying `--bias` and `--gap`, and refusing them for any reason but
   parts that don't fit.
 - The caution for an edge estimate of 2% or more, the order of cautions, and that none appears

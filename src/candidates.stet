@@ -116,7 +116,8 @@ fn try_one(drawn: Design, mass: Positive, step: Step, ring_count: RingCount) -> 
 }
 
 // The thinnest spacer that keeps the margin, or a thicker one if that meets the spread limit. The
-// spread is taken to fall as the gap widens, so no wider gap is sought if the cap won't do.
+// spread can dip and rise again, so this leaps outward to a gap that will do, and then narrows down
+// that last leap.
 fn choose_gap(drawn: Design, mass: Positive, step: Step, ring_count: RingCount) -> Hundredths? {
   claim if succeeds and result is some(gap) { gap % step.units == 0 }
   claim if succeeds {
@@ -147,11 +148,59 @@ fn choose_gap(drawn: Design, mass: Positive, step: Step, ring_count: RingCount) 
   :found(least) = gap_search.thinnest_spacer(drawn, step, ring_count) else return none
   cap = round_down(min(widening_cap, gap_search.widest(drawn)), step)
   if cap <= least or will_do(drawn, least, mass, ring_count) { return least }
-  if not will_do(drawn, cap, mass, ring_count) { return least }
 
-  var too_small = least, enough: Hundredths = cap
-  while enough - too_small > step.units {
+  var too_small = least, enough = leap(least, step, cap)
+  while not will_do(drawn, enough, mass, ring_count) {
     invariant least <= too_small < enough <= cap
+    invariant too_small % step.units == 0 and enough % step.units == 0
+    invariant not will_do(drawn, too_small, mass, ring_count)
+    invariant every stretch: Stretch {
+      if least <= stretch.from and stretch.is_long_and_good(drawn, mass, step, ring_count) {
+        too_small < stretch.from and enough <= stretch.to
+      }
+    }
+
+    if enough == cap { return least }
+    (too_small, enough) = (enough, leap(enough, step, cap))
+  }
+
+  narrow_down(drawn, too_small, enough, mass, step, ring_count)
+}
+
+// The next multiple to try, which is at most 10% or one step wider, whichever is more.
+fn leap(gap: Hundredths, step: Step, cap: Hundredths) -> Hundredths {
+  claim if gap < cap and gap % step.units == 0 and cap % step.units == 0 {
+    gap < result <= cap
+      and result % step.units == 0
+      and (result == gap + step.units or 10 * result <= 11 * gap)
+  }
+
+  min(max(round_down(gap + gap / 10, step), gap + step.units), cap)
+}
+
+// Between a multiple that won't do and a wider one that will, finds one that will do where one step
+// less won't.
+fn narrow_down(
+  drawn: Design,
+  bad: Hundredths,
+  good: Hundredths,
+  mass: Positive,
+  step: Step,
+  ring_count: RingCount,
+) -> Hundredths {
+  proved require bad < good and bad % step.units == 0 and good % step.units == 0
+  proved require will_do(drawn, bad, mass, ring_count) returns false
+  proved require will_do(drawn, good, mass, ring_count) returns true
+  claim if succeeds {
+    bad + step.units <= result <= good
+      and result % step.units == 0
+      and will_do(drawn, result, mass, ring_count) returns true
+      and will_do(drawn, result - step.units, mass, ring_count) returns false
+  }
+
+  var too_small = bad, enough = good
+  while enough - too_small > step.units {
+    invariant bad <= too_small < enough <= good
     invariant too_small % step.units == 0 and enough % step.units == 0
     invariant will_do(drawn, enough, mass, ring_count)
     invariant not will_do(drawn, too_small, mass, ring_count)
@@ -186,7 +235,7 @@ spec fn Stretch.is_long_and_good(
     }
 }
 
-fn round_down(gap: Hundredths, step: Step) -> Int { gap - gap % step.units }
+fn round_down(gap: Size, step: Step) -> Int { gap - gap % step.units }
 
 // Whether a gap keeps the margin and meets the spread limit.
 fn will_do(drawn: Design, gap: Hundredths, mass: Positive, ring_count: RingCount) -> Bool {

@@ -134,12 +134,14 @@ test "a gap is widened even if the resonance is too low" {
 }
 
 // Near pull-in the larger backplate is the more sensitive, and at a wide gap the smaller one is.
-test "a spread that dips under its limit and rises again by the cap is too wide" {
+test "a gap in a dip is taken, though the spread falls again and the cap would do" {
   tolerances = Tolerances { backplate_radius_mm: Tolerance { minus: 0.1, plus: 0.1 } }
   drawn = Design { ..searching(Search {}), margin_percent: 0.0, tolerances }
   first = first_gap(drawn)
-  expect any gap in first..first + 100 { spread_at(drawn, gap) < 0.02 }
-  expect limited_to(0.02, drawn) == (first, :spread_too_wide)
+  var gap = first
+  while spread_at(drawn, gap) > 0.3 { gap += 1 }
+  expect first < gap < 1000 and spread_at(drawn, 1500) > 0.3 and spread_at(drawn, 10_000) < 0.3
+  expect limited_to(0.3, drawn) == (gap, :passes)
 }
 
 // A tolerance on the backplate's radius can make the spread dip, and rise again before the cap.
