@@ -84,20 +84,24 @@ fn View.edge_fringe(self) -> F64 {
   weight * pi * (reached_mm.powi(2) - plate_mm.powi(2)) / gap_mm.powi(2)
 }
 
+// The cosine and sine of evenly spaced angles around half of a hole.
+const hole_directions: List<(F64, F64)> = List.filled_by(16, i => {
+  angle = pi * (F64(i) + 0.5) / 16.0
+  (angle.cos(), angle.sin())
+})
+
 // The gap can vary along a hole's edge, so this takes the mean from one side to the other.
 fn View.hole_fringe(self, holes: HoleCircle) -> F64 {
   hole_mm = holes.diameter_mm / 2.0
-  samples = 16
   var total = 0.0
-  for sample in 0..samples {
-    angle = pi * (F64(sample) + 0.5) / F64(samples)
-    radius_mm = (holes.circle_radius_mm + hole_mm * angle.cos()).hypot(hole_mm * angle.sin())
+  for (cos, sin) in hole_directions {
+    radius_mm = (holes.circle_radius_mm + hole_mm * cos).hypot(hole_mm * sin)
     (gap_mm, weight) = @clearance_mm_and_weight(radius_mm)
     unreached_mm = max(hole_mm - fringe_reach * gap_mm, 0.0)
     total += weight * pi * (hole_mm.powi(2) - unreached_mm.powi(2)) / gap_mm.powi(2)
   }
 
-  F64(holes.count) * total / F64(samples)
+  F64(holes.count) * total / F64(hole_directions.size)
 }
 
 // The foil at a radius is taken to move with the last ring whose middle is inside it, or the first.
