@@ -117,11 +117,11 @@ A ring moves as one, so holes are averaged around it. That suits many small hole
 too high for a few large ones. Against a separate solver in two dimensions, run by hand under the
 example's foil, it was 0.1% high for six holes of 1 mm, 1% for three of 2 mm and 5% for two of 3 mm.
 
-The field at the metal's edges is left out, which puts pull-in a little high: by about 0.8% for the
-example. The estimate counts the backplate's edge, its holes, and its steps and slopes. It's the
-largest of four figures: one under the flat foil, one under the bowed foil at pull-in that counts each
-place by how much it moves there, and both again with any raised rim cut down to the face beside it.
-So a rim doesn't hide what the rest of the backplate earns.
+The field at the metal's edges is left out, which puts pull-in a little high. The program estimates by
+how much, which is 0.8% for the example, from the backplate's edge, its holes, and its steps and slopes.
+It takes the largest of four figures: one under the flat foil, one under the bowed foil at pull-in that
+counts each place by how much it moves there, and both again with any raised rim cut down to the face
+beside it. So a rim doesn't hide what the rest of the backplate earns.
 
 Against the full field, solved by hand under a half-inch foil with the face 20 µm away:
 
@@ -134,11 +134,12 @@ Against the full field, solved by hand under a half-inch foil with the face 20 �
 
 The estimate is rough. It can be several times too high for edges near the clamp, and it can still be
 low:
-- By up to a tenth of itself for grooves and ridges. It hasn't been compared with the full field for
-  holes, except those so narrow that the field closes over them.
+- By up to a tenth of itself for the grooves and ridges that were tried. It hasn't been compared with
+  the full field for holes, except those so narrow that the field closes over them.
 - By two thirds or more for a post that's a few microns across. One got 1.9% where the field gave 5.4%.
-- A rim can take about 3% off it, which can cross a caution's limit. One so close that it has a part in
-  the collapse can take more, but then it lowers the pull-in voltage by more than it hides.
+- A rim can take up to a thirtieth off it, so an estimate that only just earned a caution can lose it.
+  One so close that it has a part in the collapse can take more, but then it lowers the pull-in voltage
+  by more than it hides.
 
 No estimate is taken off a verdict or a recommended gap, so your margin has to cover the model's
 errors. To keep 50% with an estimate of 4%, ask for 56%, as 1.50 × 1.04 = 1.56.
