@@ -1,11 +1,4 @@
-fn circle(
-  radius: NonNegative,
-  count: HoleCount,
-  diameter: Positive,
-  turn: Degrees = 0.0,
-) -> HoleCircle {
-  HoleCircle { circle_radius_mm: radius, count, diameter_mm: diameter, first_hole_deg: turn }
-}
+import ./samples { circle }
 
 fn drilled(take holes: List<HoleCircle>) -> Backplate { Backplate { radius_mm: 4.0, holes } }
 

@@ -1,5 +1,5 @@
 import ./backplate { HoleCircle }
-import ./samples { half_inch }
+import ./samples { circle, exact_half_inch, half_inch, mm }
 import ./tolerances { Tolerance, Tolerances }
 
 fn range(minus: NonNegative, plus: NonNegative) -> Tolerance { Tolerance { minus, plus } }
@@ -77,14 +77,9 @@ fn with_depths(depths: [F64; 3]) -> List<ProfilePoint> {
 
 fn with_diameters(diameters: [F64; 3]) -> List<HoleCircle> {
   [
-    HoleCircle { circle_radius_mm: 0.0, count: 1, diameter_mm: diameters[0] },
-    HoleCircle { circle_radius_mm: 2.0, count: 6, diameter_mm: diameters[1] },
-    HoleCircle {
-      circle_radius_mm: 3.0,
-      count: 12,
-      diameter_mm: diameters[2],
-      first_hole_deg: 15.0,
-    },
+    circle(0.0, 1, diameters[0]),
+    circle(2.0, 6, diameters[1]),
+    circle(3.0, 12, diameters[2], first_hole_deg: 15.0),
   ]
 }
 
@@ -183,7 +178,7 @@ test "a depth tolerance is accepted just when depth changes some corner's figure
   hole: u8,
   varies: (Bool, Bool),
 ) {
-  var drawn = Design { ..half_inch(), tolerances: Tolerances {} }
+  var drawn = exact_half_inch()
   drawn.backplate.profile = with_depths([4.0, 4.0, 4.0])
   for i, deep in is_deep {
     if not deep { drawn.backplate.profile[i].depth_um = 0.0 }
@@ -222,15 +217,8 @@ test "a foil can shrink to the backplate's radius, and a hole can't reach it" {
   expect solve_all(drawn, 10) fails BadDesign { reason: "holes[0] reaches the backplate's edge" }
 }
 
-// What a designer's file gives for a size that's written to the micron.
-fn mm(microns: Int) -> F64 { F64(microns) / 1000.0 }
-
-fn hole_at(radius: Int, diameter: Int) -> HoleCircle {
-  HoleCircle { circle_radius_mm: mm(radius), count: 1, diameter_mm: mm(diameter) }
-}
-
 fn on_plate(radius: Int, take holes: List<HoleCircle>) -> Design {
-  var drawn = Design { ..half_inch(), tolerances: Tolerances {} }
+  var drawn = exact_half_inch()
   drawn.foil.radius_mm = 100.0
   drawn.backplate.radius_mm = mm(radius)
   drawn.backplate.holes = holes
@@ -248,10 +236,11 @@ test "a backplate fits the foil just when its decimals say so" (size: u16, shrin
 
 test "holes fit just when their decimals leave metal around them" (place: u16, a: u8, b: u8) {
   (at, radius, other, room) = (600 + Int(place), 1 + Int(a), 2 + Int(b), each(-1, 0, 1))
-  hole = hole_at(at, 2 * radius)
+  hole = circle(mm(at), 1, mm(2 * radius))
+  neighbor = circle(mm(at + radius + room + other), 1, mm(2 * other))
   by_the_edge = on_plate(at + radius + room, [hole])
-  by_another = on_plate(99_000, [hole, hole_at(at + radius + room + other, 2 * other)])
-  in_a_hexagon = on_plate(99_000, [HoleCircle { ..hole_at(other + room, other), count: 6 }])
+  by_another = on_plate(99_000, [hole, neighbor])
+  in_a_hexagon = on_plate(99_000, [circle(mm(other + room), 6, mm(other))])
   var grown = on_plate(at + radius + other + room, [hole])
   grown.tolerances.hole_diameter_mm = range(0.0, mm(2 * other))
   for drawn in [by_the_edge, by_another, in_a_hexagon, grown] {

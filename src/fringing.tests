@@ -1,18 +1,23 @@
 import ./amounts { NonNegative }
 import ./backplate { ProfilePoint }
+import ./capsule { RingCount }
 import ./operating { Solution }
 import ./samples { Sketch, plain_disc, profiled }
 
-fn Capsule.fringing(self) -> F64 { operating.solve(self, 1e6, 200).fringing_error }
+// These tests need only the pull-in voltage and the edge estimate, and neither depends on the bias.
+// A million volts collapses the foil, which saves solving for an operating point.
+fn Capsule.solved(self, ring_count: RingCount = 200) -> Solution {
+  operating.solve(self, 1e6, ring_count)
+}
 
 test "fringing is nothing for a plain disc, and fills in holes that are narrower than the gap" {
   var capsule = plain_disc()
-  expect capsule.fringing().is_near(0.0, 1e-15)
+  expect capsule.solved().fringing_error.is_near(0.0, 1e-15)
 
   // These take a hundredth of the plate.
   capsule.gap_um = 200.0
   capsule.backplate.holes = [HoleCircle { circle_radius_mm: 3.0, count: 81, diameter_mm: 0.1 }]
-  expect capsule.fringing().is_near((1.0 / 0.99).sqrt() - 1.0, 1e-12)
+  expect capsule.solved().fringing_error.is_near((1.0 / 0.99).sqrt() - 1.0, 1e-12)
 }
 
 test "fringing counts every circle of holes" {
@@ -21,11 +26,11 @@ test "fringing counts every circle of holes" {
     capsule.backplate.holes.push(HoleCircle { circle_radius_mm, count: 81, diameter_mm: 0.1 })
   }
 
-  expect capsule.fringing().is_near((1.0 / 0.97).sqrt() - 1.0, 1e-12)
+  expect capsule.solved().fringing_error.is_near((1.0 / 0.97).sqrt() - 1.0, 1e-12)
 
   // At this gap the field reaches halfway to each hole's center, and leaves a quarter of it open.
   capsule.gap_um = 25.0 * pi / 2.0
-  expect capsule.fringing().is_near(((1.0 - 0.03 / 4.0) / 0.97).sqrt() - 1.0, 1e-12)
+  expect capsule.solved().fringing_error.is_near(((1.0 - 0.03 / 4.0) / 0.97).sqrt() - 1.0, 1e-12)
 }
 
 test "fringing is the same whether the plate ends or drops far away" (sketch: Sketch, skirt: u8) {
@@ -38,7 +43,7 @@ test "fringing is the same whether the plate ends or drops far away" (sketch: Sk
     ProfilePoint { ..last, radius_mm: 3.4 },
     ProfilePoint { radius_mm: 3.401, depth_um: 20_000.0 },
   ]
-  expect dropped.fringing().is_near(ended.fringing(), 3e-4)
+  expect dropped.solved().fringing_error.is_near(ended.solved().fringing_error, 3e-4)
 }
 
 test "fringing owes nothing to depth that's drilled away" (depth: u16, gap: u8) {
@@ -47,7 +52,7 @@ test "fringing owes nothing to depth that's drilled away" (depth: u16, gap: u8) 
   (drilled.gap_um, level.gap_um) = (1.0 + F64(gap), 1.0 + F64(gap))
   drilled.backplate.holes = [hole]
   level.backplate.holes = [hole]
-  expect drilled.fringing().is_near(level.fringing(), 1e-12)
+  expect drilled.solved().fringing_error.is_near(level.solved().fringing_error, 1e-12)
 }
 
 // These errors come from solving Laplace's equation on a grid of 1.25 µm, under a flat foil.
@@ -62,10 +67,8 @@ test "fringing at a step or a bevel is close to that of the full field" {
   boss.gap_um = 50.0
   boss.foil_radius_mm = 1.5
   boss.backplate.radius_mm = 1.5
-  expect boss.fringing().is_near(error, 0.0025)
+  expect boss.solved().fringing_error.is_near(error, 0.0025)
 }
-
-fn Capsule.solved(self) -> Solution { operating.solve(self, 1e6, 100) }
 
 // Some neighbors among 13 circles that are 0.3 mm apart, counted from 1.
 data Band { first: u8, count: u8 }
@@ -131,16 +134,17 @@ test "the estimate covers what holes narrower than the gap add to the pull-in vo
   solid = rim.added_to(profiled([(0.0, 400.0)]), F64(height) / 255.0)
   var drilled = copy solid
   drilled.backplate.holes = band.holes(0.1)
-  solved = drilled.solved()
-  expect solved.fringing_error >= 0.9 * (solved.pull_in / solid.solved().pull_in - 1.0)
+  solved = drilled.solved(ring_count: 100)
+  expect solved.fringing_error
+    >= 0.9 * (solved.pull_in / solid.solved(ring_count: 100).pull_in - 1.0)
 }
 
 // Raises the rim a little at a time, until it takes 5% off the pull-in voltage.
 fn expect_rim_hides_nothing(face: Face, rim: Rim) {
-  rest = face.capsule().solved()
+  rest = face.capsule().solved(ring_count: 100)
   var share = 0.8
   loop {
-    rimmed = rim.added_to(face.capsule(), share).solved()
+    rimmed = rim.added_to(face.capsule(), share).solved(ring_count: 100)
     moved = 1.0 - rimmed.pull_in / rest.pull_in
     if moved > 0.05 { return }
 
@@ -197,13 +201,13 @@ test "the estimate is as close as README.md says for grooves, with and without a
   }
 
   levels.extend([(4.4, 20.0), (4.45, rim_um)])
-  solved = terraced(310.0, levels).solved()
+  solved = terraced(310.0, levels).solved(ring_count: 100)
   expect solved.fringing_error.is_near(solved.pull_in / full_field - 1.0, 0.003)
 }
 
 test "the estimate for a thin ridge is within a quarter of the full field's" {
   (width_mm, full_field) = each((0.1, 1874.6), (0.01, 3199.6), (0.0004, 3739.4))
   ridge = [(2.0 - width_mm / 2.0, 120.0), (2.0 + width_mm / 2.0, 20.0), (4.45, 120.0)]
-  solved = terraced(3000.0, ridge).solved()
+  solved = terraced(3000.0, ridge).solved(ring_count: 100)
   expect (solved.fringing_error / (solved.pull_in / full_field - 1.0)).is_near(1.0, 0.25)
 }

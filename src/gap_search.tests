@@ -2,7 +2,7 @@ import ./backplate { Backplate }
 import ./branch
 import ./design { BadDesign, Foil }
 import ./plain_model { Grid }
-import ./samples { Sketch, half_inch, profiled }
+import ./samples { Sketch, exact_half_inch, half_inch, profiled }
 import ./tolerances { Tolerance, Tolerances }
 
 const loose = Tolerances {
@@ -92,7 +92,7 @@ test "a tolerance with nothing to vary is refused, as it is by corners" {
 }
 
 test "gaps are tried from 0.01 µm to the foil's radius, whatever gap the design has" {
-  var drawn = Design { ..half_inch(), bias_v: 1e-6, tolerances: Tolerances {} }
+  var drawn = Design { ..exact_half_inch(), bias_v: 1e-6 }
   drawn.gap_um = each(1e-6, 1e6)
   expect smallest(drawn, 10) == 1
 
@@ -116,14 +116,7 @@ test "a foil as wide as the largest gap still gets the closed form's gap" {
 // Halving this cone's first ring used to raise its pull-in voltage by 2% below a gap of 20.34 µm.
 test "on a steep cone with few rings, every gap below the recommended one fails" {
   cone = Backplate { ..profiled([(0.0, 0.0), (3.6, 100.0)]).backplate, radius_mm: 3.6 }
-  drawn = Design {
-    ..half_inch(),
-    backplate: cone,
-    bias_v: 1718.0,
-    margin_percent: 0.0,
-    tolerances: Tolerances {},
-  }
-
+  drawn = Design { ..exact_half_inch(), backplate: cone, bias_v: 1718.0, margin_percent: 0.0 }
   gap = smallest(drawn, 10) else panic("about 20 µm will do")
   expect every smaller in 1..gap { not all_pass(drawn, smaller, 10) }
 }

@@ -1,16 +1,15 @@
 // These tests run the real main on a simulated machine.
 import server/scenarios { CommandResult, run_command }
-
-const example: [u8] = embed "../examples/half-inch.json"
+import ./samples { half_inch_json }
 
 fn with_tool(scene: fn()) {
-  scenarios.run(main, autostart: false, files: [("mic.json", example.utf8_lossy())], scene)
+  scenarios.run(main, autostart: false, files: [("mic.json", half_inch_json.utf8_lossy())], scene)
 }
 
 // Runs a command on the example, with one piece of its text replaced.
 fn run_edited(command: Str, from: Str, to: Str) -> CommandResult {
-  expect example.contains(from)
-  run_command("{command} -", input: example.utf8_lossy().replace(from, to))
+  expect half_inch_json.contains(from)
+  run_command("{command} -", input: half_inch_json.utf8_lossy().replace(from, to))
 }
 
 fn refusal(message: Str) -> CommandResult {
@@ -602,7 +601,7 @@ test "a tolerance too small to be read as above zero counts as zero" with scenar
 }
 
 // A design of 3160 N/m, with a mass for its foil and these members in its `search`.
-fn with_search(members: Str, drawing: Str = example.utf8_lossy()) -> Text {
+fn with_search(members: Str, drawing: Str = half_inch_json.utf8_lossy()) -> Text {
   drawing
     .replace("3160 }", `3160, "mass_g_per_m2": 44.5 }`)
     .replace(`"margin_percent"`, "\"search\": \{{members}}, \"margin_percent\"")

@@ -1,5 +1,5 @@
-import ./samples { half_inch }
-import ./tolerances { Tolerance, Tolerances }
+import ./samples { exact_half_inch, half_inch }
+import ./tolerances { Tolerance }
 
 fn rated(drawn: Design) -> Rating { at_gap(drawn, 2100, 44.5, 10) else panic("21 µm is ample") }
 
@@ -14,9 +14,7 @@ test "a gap at which just one corner misses the margin gets no rating" {
   expect at_gap(half_inch(), 1375, 44.5, 200) is none
 }
 
-test "one corner has no spread" {
-  expect rated(Design { ..half_inch(), tolerances: Tolerances {} }).spread_db() == 0.0
-}
+test "one corner has no spread" { expect rated(exact_half_inch()).spread_db() == 0.0 }
 
 test "the resonance is that of the slackest and widest foil" {
   var drawn = half_inch()

@@ -1,7 +1,7 @@
 import ./amounts { NonNegative }
 import ./backplate { Backplate, HoleCircle }
-import ./samples { half_inch }
-import ./tolerances { Tolerance, Tolerances }
+import ./samples { circle, exact_half_inch, mm }
+import ./tolerances { Tolerance }
 
 type Kept = Int where -1 <= it <= 5
 type Estimate = Int where 0 <= it <= 4
@@ -33,7 +33,7 @@ fn earned_by(capsules: [Figures]) -> Text {
 }
 
 fn requiring(margin_percent: NonNegative) -> Design {
-  Design { ..half_inch(), margin_percent, tolerances: Tolerances {} }
+  Design { ..exact_half_inch(), margin_percent }
 }
 
 test "an estimate adds just the cautions that it earns to a solution" (figures: Figures) {
@@ -63,12 +63,6 @@ test "each corner is judged by its own bias and estimate, and a caution comes on
   expect recommendation(drawn, solved) == "{wanted}\nRecommended gap: 21.00 µm\n"
 }
 
-fn mm(microns: Int) -> F64 { F64(microns) / 1000.0 }
-
-fn circle(radius: Int, count: Int, diameter: Int) -> HoleCircle {
-  HoleCircle { circle_radius_mm: mm(radius), count, diameter_mm: mm(diameter) }
-}
-
 // A backplate in whole microns, with tolerances that shrink it and grow its holes.
 data Drilling { size: u16, shrink: u8, grow: u8, count: u8, place: u8 }
 
@@ -76,8 +70,12 @@ data Drilling { size: u16, shrink: u8, grow: u8, count: u8, place: u8 }
 // center hole is always wider than that, and the third circle's holes never are.
 fn Drilling.design(self, over: Int) -> Design {
   half = 2000 + Int(@size) % 4000
-  var holes: List<HoleCircle> = [circle(0, 1, half * 12 / 10), circle(half * 78 / 100, 6, 10)]
-  holes.insert(Int(@place % 3), circle(half * 14 / 10, 1 + Int(@count % 3), half + over - @grow))
+  var holes: List<HoleCircle> = [
+    circle(0.0, 1, mm(half * 12 / 10)),
+    circle(mm(half * 78 / 100), 6, mm(10)),
+  ]
+  borderline = circle(mm(half * 14 / 10), 1 + Int(@count % 3), mm(half + over - @grow))
+  holes.insert(Int(@place % 3), borderline)
 
   var drawn = requiring(50.0)
   drawn.foil.radius_mm = 12.5

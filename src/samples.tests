@@ -1,12 +1,28 @@
-// Capsules for the tests of several modules.
-import ./amounts { NonNegative }
-import ./backplate { Backplate, HoleCircle, ProfilePoint }
+// Designs, capsules and their parts, for the tests of several modules.
+import ./amounts { NonNegative, Positive }
+import ./backplate { Backplate, Degrees, HoleCircle, HoleCount, ProfilePoint }
 import ./capsule { Capsule }
 import ./design { Design }
+import ./tolerances { Tolerances }
 
-const half_inch_json: [u8] = embed "../examples/half-inch.json"
+pub const half_inch_json: [u8] = embed "../examples/half-inch.json"
 
 pub fn half_inch() -> Design { design.parse(half_inch_json) }
+
+// The example with no tolerances, so that its nominal capsule is its one corner.
+pub fn exact_half_inch() -> Design { Design { ..half_inch(), tolerances: Tolerances {} } }
+
+// What a designer's file gives for a size that's written to the micron.
+pub fn mm(microns: Int) -> F64 { F64(microns) / 1000.0 }
+
+pub fn circle(
+  circle_radius_mm: NonNegative,
+  count: HoleCount,
+  diameter_mm: Positive,
+  first_hole_deg: Degrees = 0.0,
+) -> HoleCircle {
+  HoleCircle { circle_radius_mm, count, diameter_mm, first_hole_deg }
+}
 
 // The textbook case: a flat, solid backplate as wide as the foil.
 pub fn plain_disc() -> Capsule {
