@@ -1,15 +1,12 @@
 // These tests run the real main on a simulated machine.
 import server/scenarios { CommandResult, run_command }
+import ./end_to_end/design_files {
+  DesignFile, disc, example, example_with_no_margin, two_large_holes,
+}
 import ./samples { half_inch_json }
 
 fn with_tool(scene: fn()) {
   scenarios.run(main, autostart: false, files: [("mic.json", half_inch_json.utf8_lossy())], scene)
-}
-
-// Runs a command on the example, with one piece of its text replaced.
-fn run_edited(command: Str, from: Str, to: Str) -> CommandResult {
-  expect half_inch_json.contains(from)
-  run_command("{command} -", input: half_inch_json.utf8_lossy().replace(from, to))
 }
 
 fn refusal(message: Str) -> CommandResult {
@@ -72,18 +69,26 @@ test "a bias beyond collapse gets no sensitivity" with scenarios {
 }
 
 test "a design that's mistyped or can't be built is refused" with scenarios {
+  misspelled = """
+    \{
+      "foil": \{ "radius_mm": 4.45, "tension_n_per_m": 3160 }, "gap_um": 21,
+      "backplate": \{ "radius_mm": 3.6, "hole": [] },
+      "bias_v": 200, "margin_percent": 50
+    }
+    """
   with_tool(() => {
     expect run_command("solve x") == refusal(`"x": no such file or folder`)
-    expect run_edited("solve", `"holes"`, `"hole"`)
-      == refusal(`"backplate": line 11: hole isn't allowed here. Did you mean holes?`)
+    expect run_command("solve -", input: misspelled)
+      == refusal(`"backplate": line 3: hole isn't allowed here. Did you mean holes?`)
     for tension in ["0", "-1", "1e300", `"NaN"`] {
-      expect run_edited("solve", "3160", tension)
+      expect example().set("foil.tension_n_per_m", tension).run("solve")
         == refusal(`"foil.tension_n_per_m": must be from 0.000001 to 1000000`)
     }
 
-    expect run_edited("solve", "1.8", "3.7")
+    expect example().set("backplate.profile.1.radius_mm", "3.7").run("solve")
       == refusal(`"backplate.profile": must be in order of rising radius`)
-    expect run_edited("solve", "4.45", "3") == refusal("the backplate is wider than the foil")
+    expect example().set("foil.radius_mm", "3").run("solve")
+      == refusal("the backplate is wider than the foil")
     expect run_command("solve mic.json --gap 0")
       == refusal("--gap: must be from 0.000001 to 1000000 (see --help)")
   })
@@ -204,7 +209,8 @@ test "the recommended gap passes as it's printed, and the next one down doesn't"
 test "gap recommends nothing if nothing passes" with scenarios {
   stdout = "No gap up to the foil's radius keeps a margin of 1000000% at every corner.\n"
   with_tool(() => {
-    expect run_edited("gap", "50", "1000000") == CommandResult { exit_code: 1, stdout }
+    expect example().set("margin_percent", "1000000").run("gap")
+      == CommandResult { exit_code: 1, stdout }
   })
 }
 
@@ -237,11 +243,11 @@ test "--bias and --gap do for every command what editing the design does" with s
     () => for command in commands {
       as_drawn = run_command("{command} mic.json")
       biased = run_command("{command} mic.json --bias 250")
-      expect biased == run_edited(command, `"bias_v": 200`, `"bias_v": 250`)
+      expect biased == example().set("bias_v", "250").run(command)
       expect biased.exit_code == 0 and (biased == as_drawn) == (command == "curve")
 
       widened = run_command("{command} mic.json --gap 25")
-      expect widened == run_edited(command, `"gap_um": 21`, `"gap_um": 25`)
+      expect widened == example().set("gap_um", "25").run(command)
       expect widened.exit_code == 0 and (widened == as_drawn) == (command == "gap")
     }
   )
@@ -276,25 +282,17 @@ test "gap searches with the rings that were asked for, and reports with them" wi
 test "no command gives figures for a design that can't be built" with scenarios {
   with_tool(() => {
     for command in commands {
-      expect run_edited(command, `"count": 6`, `"count": 13`)
+      expect example().set("backplate.holes.0.count", "13").run(command)
         == refusal("the holes of holes[0] run into each other")
-      expect run_edited(command, "1.8", "3.6")
+      expect example().set("backplate.profile.1.radius_mm", "3.6").run(command)
         == refusal(`"backplate.profile": must be in order of rising radius`)
     }
   })
 }
 
-// The textbook disc, at a bias that hardly changes its gap.
-const disc = """
-  \{
-    "foil": \{ "radius_mm": 4.5, "tension_n_per_m": 3000 }, "gap_um": 20,
-    "backplate": \{ "radius_mm": 4.5 }, "bias_v": 1, "margin_percent": 0
-  }
-  """
-
 // The numbers in each row of the CSV that a command prints for the disc.
 fn rows_for_disc(command: Str) -> List<List<F64>> {
-  answer = run_command("{command} -", input: disc)
+  answer = disc().run(command)
   lines = answer.stdout.lines()
   expect answer.exit_code == 0 and lines.size > 50
   lines[1..].map(line => line.split(',').filter_map(cell => cell.to_float()))
@@ -322,7 +320,7 @@ test "in every row of a disc's curve, the deflection and the gap left add up" wi
 test "solve rounds a near miss down, so that it doesn't look like a pass" with scenarios {
   with_tool(() => {
     // The pull-in voltage is 566.4166 V.
-    answer = run_edited("solve --gap 20 --bias 377.62", "3160", "3010")
+    answer = example().set("foil.tension_n_per_m", "3010").run("solve --gap 20 --bias 377.62")
     expect answer.exit_code == 1
     expect answer.stdout.lines()[2..4]
       == ["Pull-in voltage    566.41 V", "Margin             49.99% (50% required)"]
@@ -330,19 +328,15 @@ test "solve rounds a near miss down, so that it doesn't look like a pass" with s
 }
 
 test "the caution is the same however a small backplate is drawn" with scenarios {
-  step = `"profile": [{"radius_mm": 1, "depth_um": 0}, {"radius_mm": 1.001, "depth_um": 5000}]`
+  step = `[{"radius_mm": 1, "depth_um": 0}, {"radius_mm": 1.001, "depth_um": 5000}]`
   with_tool(
-    () => for plate in ["1", "4.5, {step}", "1.01, {step}"] {
-      input = disc.replace(`"radius_mm": 4.5 }`, "\"radius_mm\": {plate} }")
+    () => for (radius, profile) in [("1", "[]"), ("4.5", step), ("1.01", step)] {
+      drawn = disc().set("backplate.radius_mm", radius).set("backplate.profile", profile)
       for command in ["solve", "corners"] {
-        expect run_command("{command} - --gap 50", input).stdout.contains("roughly 3% too high")
+        expect drawn.run("{command} --gap 50").stdout.contains("roughly 3% too high")
       }
     }
   )
-}
-
-fn run_with_no_margin(command: Str) -> CommandResult {
-  run_edited(command, `"margin_percent": 50`, `"margin_percent": 0`)
 }
 
 test "a recommended gap gets a caution if the field at the edges would collapse it" with scenarios {
@@ -366,7 +360,9 @@ test "a recommended gap gets a caution if the field at the edges would collapse 
     Recommended gap: 10.45 µm
 
     """
-  with_tool(() => { expect run_with_no_margin("gap") == CommandResult { stdout } })
+  with_tool(() => {
+    expect example_with_no_margin().run("gap") == CommandResult { stdout }
+  })
 }
 
 test "a small margin that covers the field at the edges gets no caution" with scenarios {
@@ -396,7 +392,7 @@ test "a small margin that covers the field at the edges gets no caution" with sc
 
     """
   with_tool(() => {
-    expect run_with_no_margin("solve --bias 615") == CommandResult { stdout }
+    expect example_with_no_margin().run("solve --bias 615") == CommandResult { stdout }
   })
 }
 
@@ -420,19 +416,10 @@ test "a corner that isn't the worst can earn the margin's caution" with scenario
 
     """
   with_tool(() => {
-    expect run_with_no_margin("corners --bias 565") == CommandResult { exit_code: 1, stdout }
+    expect example_with_no_margin().run("corners --bias 565")
+      == CommandResult { exit_code: 1, stdout }
   })
 }
-
-const two_large_holes = """
-  \{
-    "foil": \{ "radius_mm": 4.45, "tension_n_per_m": 3160 }, "gap_um": 21,
-    "backplate": \{
-      "radius_mm": 3.6, "holes": [\{ "circle_radius_mm": 1.6, "count": 2, "diameter_mm": 3 }]
-    },
-    "bias_v": 200, "margin_percent": 50
-  }
-  """
 
 test "a gap that's recommended over large holes gets a caution" with scenarios {
   stdout = """
@@ -449,7 +436,7 @@ test "a gap that's recommended over large holes gets a caution" with scenarios {
 
     """
   with_tool(() => {
-    expect run_command("gap -", input: two_large_holes) == CommandResult { stdout }
+    expect two_large_holes().run("gap") == CommandResult { stdout }
   })
 }
 
@@ -467,8 +454,7 @@ test "large holes get their caution even if the foil collapses" with scenarios {
 
     """
   with_tool(() => {
-    expect run_command("solve - --bias 900", input: two_large_holes)
-      == CommandResult { exit_code: 1, stdout }
+    expect two_large_holes().run("solve --bias 900") == CommandResult { exit_code: 1, stdout }
   })
 }
 
@@ -506,13 +492,13 @@ test "the cautions come in the order of edges, margin and holes" with scenarios 
 
     """
   with_tool(() => {
-    expect run_command("solve - --gap 60 --bias 3560", input: two_large_holes)
+    expect two_large_holes().run("solve --gap 60 --bias 3560")
       == CommandResult { exit_code: 1, stdout }
   })
 }
 
 test "holes of half the radius are large only where the backplate shrinks" with scenarios {
-  input = """
+  drawn = DesignFile("""
     \{
       "foil": \{ "radius_mm": 4.45, "tension_n_per_m": 3160 }, "gap_um": 21,
       "backplate": \{
@@ -525,7 +511,7 @@ test "holes of half the radius are large only where the backplate shrinks" with 
       "bias_v": 200, "margin_percent": 50,
       "tolerances": \{ "backplate_radius_mm": \{ "minus": 0.02, "plus": 0.02 } }
     }
-    """
+    """)
   nominal = """
     Gap                21 µm
     Bias               200 V
@@ -564,28 +550,28 @@ test "holes of half the radius are large only where the backplate shrinks" with 
 
     """
   with_tool(() => {
-    expect run_command("solve -", input) == CommandResult { stdout: nominal }
-    expect run_command("corners -", input) == CommandResult { stdout: listed }
+    expect drawn.run("solve") == CommandResult { stdout: nominal }
+    expect drawn.run("corners") == CommandResult { stdout: listed }
   })
 }
 
 test "CSV output and the answer that no gap will do carry no caution" with scenarios {
-  options = "- --gap 60 --bias 3560"
-  input = two_large_holes.replace(`"margin_percent": 50`, `"margin_percent": 1000000`)
+  options = "--gap 60 --bias 3560"
+  drawn = two_large_holes().set("margin_percent", "1000000")
   with_tool(() => {
-    expect run_command("corners {options}", input).stdout.count("Caution") == 3
+    expect drawn.run("corners {options}").stdout.count("Caution") == 3
     for (command, start) in [("shape", "radius_mm,"), ("curve", "voltage_v,"), ("gap", "No gap")] {
-      stdout = run_command("{command} {options}", input).stdout
+      stdout = drawn.run("{command} {options}").stdout
       expect stdout.starts_with(start) and not stdout.contains("Caution")
     }
   })
 }
 
 test "a capsule that passes with all three cautions still exits with 0" with scenarios {
-  input = two_large_holes.replace(`"margin_percent": 50`, `"margin_percent": 1`)
+  drawn = two_large_holes().set("margin_percent", "1")
   with_tool(() => {
     for command in ["solve", "corners", "gap"] {
-      answer = run_command("{command} - --gap 60 --bias 3560", input)
+      answer = drawn.run("{command} --gap 60 --bias 3560")
       expect answer.exit_code == 0 and answer.stdout.count("Caution") == 3
     }
   })
@@ -594,23 +580,16 @@ test "a capsule that passes with all three cautions still exits with 0" with sce
 test "a tolerance too small to be read as above zero counts as zero" with scenarios {
   with_tool(
     () => for (plus, count) in [("1e-400", 4), ("5e-324", 8)] {
-      answer = run_edited("corners", `"minus": 2, "plus": 2`, "\"minus\": 0, \"plus\": {plus}")
-      expect answer.stdout.contains(": {count} of {count}.")
+      drawn = example().set("tolerances.bias_v.minus", "0").set("tolerances.bias_v.plus", plus)
+      expect drawn.run("corners").stdout.contains(": {count} of {count}.")
     }
   )
-}
-
-// A design of 3160 N/m, with a mass for its foil and these members in its `search`.
-fn with_search(members: Str, drawing: Str = half_inch_json.utf8_lossy()) -> Text {
-  drawing
-    .replace("3160 }", `3160, "mass_g_per_m2": 44.5 }`)
-    .replace(`"margin_percent"`, "\"search\": \{{members}}, \"margin_percent\"")
 }
 
 fn numbers_up_to(last: Size) -> Text { "{List.filled_by(last, i => i + 1)}" }
 
 test "a mass and a search change nothing for the commands that don't search" with scenarios {
-  input = with_search(
+  drawn = example().with_search(
     each(
       `"tension_n_per_m": [2800], "min_resonance_khz": 30, "max_spread_db": 1.8`,
       "\"tension_n_per_m\": [0.000001, 1000000], \"backplate_radius_mm\": {numbers_up_to(20)}",
@@ -618,28 +597,32 @@ test "a mass and a search change nothing for the commands that don't search" wit
   )
   with_tool(
     () => for command in commands {
-      expect run_command("{command} -", input) == run_command("{command} mic.json")
+      expect drawn.run(command) == run_command("{command} mic.json")
     }
   )
 }
 
-fn expect_all_refuse(input: Str, message: Str) {
-  for command in commands + ["search"] {
-    expect run_command("{command} -", input) == refusal(message)
-  }
+fn expect_all_refuse(drawn: DesignFile, message: Str) {
+  for command in commands + ["search"] { expect drawn.run(command) == refusal(message) }
 }
 
 test "every command refuses a mass, a limit or a listed value that's out of range" with scenarios {
   bad = each("0", "-1", "0.0000009", "1000001", `"NaN"`)
   range = "must be from 0.000001 to 1000000"
   with_tool(() => {
-    expect_all_refuse(with_search("").replace("44.5", bad), "\"foil.mass_g_per_m2\": {range}")
+    expect_all_refuse(example().set("foil.mass_g_per_m2", bad), "\"foil.mass_g_per_m2\": {range}")
     for limit in ["min_resonance_khz", "max_spread_db"] {
-      expect_all_refuse(with_search("\"{limit}\": {bad}"), "\"search.{limit}\": {range}")
+      expect_all_refuse(
+        example().with_mass().set("search.{limit}", bad),
+        "\"search.{limit}\": {range}",
+      )
     }
 
     for list in ["tension_n_per_m", "backplate_radius_mm"] {
-      expect_all_refuse(with_search("\"{list}\": [3, {bad}]"), "\"search.{list}[1]\": {range}")
+      expect_all_refuse(
+        example().with_mass().set("search.{list}", "[3, {bad}]"),
+        "\"search.{list}[1]\": {range}",
+      )
     }
   })
 }
@@ -649,7 +632,7 @@ test "every command refuses a list that's empty, too long or repeats a value" wi
   with_tool(
     () => for values in ["[]", "[3, 2.8, 3.0]", numbers_up_to(21)] {
       expect_all_refuse(
-        with_search("\"{list}\": {values}"),
+        example().with_mass().set("search.{list}", values),
         "\"search.{list}\": must have 1 to 20 different values",
       )
     }
@@ -657,7 +640,7 @@ test "every command refuses a list that's empty, too long or repeats a value" wi
 }
 
 test "search lists every pair, explains refusals, and recommends the best" with scenarios {
-  input = with_search(
+  drawn = example().with_search(
     `"tension_n_per_m": [2500, 2800, 3160], "backplate_radius_mm": [2.4, 2.8, 3.6], `
       + `"min_resonance_khz": 20`
   )
@@ -698,13 +681,11 @@ test "search lists every pair, explains refusals, and recommends the best" with 
     Recommended gap: 13.29 µm
 
     """
-  with_tool(() => {
-    expect run_command("search -", input) == CommandResult { stdout }
-  })
+  with_tool(() => { expect drawn.run("search") == CommandResult { stdout } })
 }
 
 test "each candidate names its own cautions, and only the best's are in full" with scenarios {
-  input = """
+  drawn = DesignFile("""
     \{
       "foil": \{ "radius_mm": 4.45, "tension_n_per_m": 3160, "mass_g_per_m2": 44.5 }, "gap_um": 21,
       "backplate": \{
@@ -717,7 +698,7 @@ test "each candidate names its own cautions, and only the best's are in full" wi
       },
       "search": \{ "backplate_radius_mm": [2.35, 3.25, 4] }
     }
-    """
+    """)
   stdout = """
     #  tension  plate    gap  lowest  highest  spread  resonance  verdict
            N/m     mm     µm   mV/Pa    mV/Pa      dB        kHz
@@ -747,13 +728,11 @@ test "each candidate names its own cautions, and only the best's are in full" wi
     Recommended gap: 9.93 µm
 
     """
-  with_tool(() => {
-    expect run_command("search -", input) == CommandResult { stdout }
-  })
+  with_tool(() => { expect drawn.run("search") == CommandResult { stdout } })
 }
 
 test "search heeds --bias and --rings, but not --gap" with scenarios {
-  input = """
+  drawn = DesignFile("""
     \{
       "foil": \{ "radius_mm": 4.45, "tension_n_per_m": 3160, "mass_g_per_m2": 44.5 }, "gap_um": 21,
       "backplate": \{
@@ -762,7 +741,7 @@ test "search heeds --bias and --rings, but not --gap" with scenarios {
       "bias_v": 200, "margin_percent": 50, "stray_capacitance_pf": 30, "back_volume_mm3": 130,
       "search": \{ "backplate_radius_mm": [2.4, 3.3], "max_spread_db": 0.5 }
     }
-    """
+    """)
   stdout = """
     #  tension  plate    gap  lowest  highest  spread  resonance  verdict
            N/m     mm     µm   mV/Pa    mV/Pa      dB        kHz
@@ -783,13 +762,13 @@ test "search heeds --bias and --rings, but not --gap" with scenarios {
 
     """
   with_tool(() => {
-    expect run_command("search --bias 150 --gap 5 --rings 100 -", input) == CommandResult { stdout }
+    expect drawn.run("search --bias 150 --gap 5 --rings 100") == CommandResult { stdout }
   })
 }
 
 test "a design with no search is its own candidate, and exits with 1 if it has no gap"
     with scenarios {
-  input = with_search("").replace(`"search": {}, "margin_percent": 50`, `"margin_percent": 1000000`)
+  drawn = example().with_mass().set("margin_percent", "1000000")
   stdout = """
     #  tension  plate  gap  lowest  highest  spread  resonance  verdict
            N/m     mm   µm   mV/Pa    mV/Pa      dB        kHz
@@ -799,12 +778,12 @@ test "a design with no search is its own candidate, and exits with 1 if it has n
 
     """
   with_tool(() => {
-    expect run_command("search -", input) == CommandResult { exit_code: 1, stdout }
+    expect drawn.run("search") == CommandResult { exit_code: 1, stdout }
   })
 }
 
 test "search exits with 1 if every candidate is refused" with scenarios {
-  input = with_search(`"backplate_radius_mm": [0.000001, 1000000]`)
+  drawn = example().with_search(`"backplate_radius_mm": [0.000001, 1000000]`)
   stdout = """
     #  tension     plate  gap  lowest  highest  spread  resonance  verdict
            N/m        mm   µm   mV/Pa    mV/Pa      dB        kHz
@@ -818,38 +797,38 @@ test "search exits with 1 if every candidate is refused" with scenarios {
 
     """
   with_tool(() => {
-    expect run_command("search -", input) == CommandResult { exit_code: 1, stdout }
+    expect drawn.run("search") == CommandResult { exit_code: 1, stdout }
   })
 }
 
 test "search refuses a design with no mass" with scenarios {
-  input = with_search(`"tension_n_per_m": [2800, 3160]`).replace(`, "mass_g_per_m2": 44.5`, "")
+  drawn = example().set("search.tension_n_per_m", "[2800, 3160]")
   with_tool(() => {
-    expect run_command("search -", input) == refusal("search needs foil.mass_g_per_m2")
+    expect drawn.run("search") == refusal("search needs foil.mass_g_per_m2")
   })
 }
 
 test "a best with all three cautions passes, and is reported as gap reports it" with scenarios {
-  input = with_search("", two_large_holes).replace(`"margin_percent": 50`, `"margin_percent": 1`)
+  drawn = two_large_holes().with_search("").set("margin_percent", "1")
   with_tool(() => {
-    answer = run_command("search - --bias 3560", input)
+    answer = drawn.run("search --bias 3560")
     expect answer.exit_code == 0 and answer.stdout.count("Caution") == 3
     expect answer.stdout.lines()[2].ends_with("  passes (caution: edges, margin, holes)")
-    expect answer.stdout.ends_with(run_command("gap - --bias 3560", input).stdout)
+    expect answer.stdout.ends_with(drawn.run("gap --bias 3560").stdout)
   })
 }
 
 test "a candidate that misses a limit still names its cautions" with scenarios {
-  input = with_search(`"min_resonance_khz": 23`, two_large_holes)
+  drawn = two_large_holes().with_search(`"min_resonance_khz": 23`)
   with_tool(() => {
-    answer = run_command("search -", input)
+    answer = drawn.run("search")
     expect answer.exit_code == 1 and not answer.stdout.contains("Caution")
     expect answer.stdout.lines()[2].ends_with("  resonance too low (caution: holes)")
   })
 }
 
 test "search widens a gap to meet the spread limit, if one up to 100 µm would" with scenarios {
-  input = with_search(
+  drawn = example().with_search(
     `"tension_n_per_m": [3160, 1500, 1750, 4000, 2800], "backplate_radius_mm": [3], `
       + `"min_resonance_khz": 15.5, "max_spread_db": 1.8`
   )
@@ -882,16 +861,14 @@ test "search widens a gap to meet the spread limit, if one up to 100 µm would" 
     Recommended gap: 19.54 µm
 
     """
-  with_tool(() => {
-    expect run_command("search -", input) == CommandResult { stdout }
-  })
+  with_tool(() => { expect drawn.run("search") == CommandResult { stdout } })
 }
 
 test "a widened candidate has the cautions of its wider gap, and not of its first" with scenarios {
   with_tool(
     () => for (limit, caution) in [(9.0, "margin"), (1.2, "edges")] {
-      input = with_search("\"max_spread_db\": {limit}").replace(`percent": 50`, `percent": 0`)
-      stdout = run_command("search -", input).stdout
+      drawn = example_with_no_margin().with_search("\"max_spread_db\": {limit}")
+      stdout = drawn.run("search").stdout
       expect stdout.lines()[2].ends_with("  passes (caution: {caution})")
       expect stdout.count("Caution") == 1
     }
@@ -952,33 +929,32 @@ test "the nearest multiple is passed over if it misses the margin" with scenario
 
 test "a rounded gap has its own cautions, and not those of the smallest" with scenarios {
   with_tool(() => {
-    expect run_with_no_margin("gap").stdout.contains("Caution: the margin")
-    expect not run_with_no_margin("gap --step 2.5").stdout.contains("Caution")
-    wide = run_with_no_margin("gap --step 60").stdout
+    expect example_with_no_margin().run("gap").stdout.contains("Caution: the margin")
+    expect not example_with_no_margin().run("gap --step 2.5").stdout.contains("Caution")
+    wide = example_with_no_margin().run("gap --step 60").stdout
     expect wide.count("Caution") == 1 and wide.contains("roughly 2% too high")
   })
 }
 
-const tiny_foil = """
-  \{
-    "foil": \{ "radius_mm": 0.09, "tension_n_per_m": 100 }, "gap_um": 5,
-    "backplate": \{ "radius_mm": 0.08 }, "bias_v": 12, "margin_percent": 50
-  }
-  """
-
 test "gap recommends nothing if rounding takes it past the foil's radius" with scenarios {
+  tiny = DesignFile("""
+    \{
+      "foil": \{ "radius_mm": 0.09, "tension_n_per_m": 100 }, "gap_um": 5,
+      "backplate": \{ "radius_mm": 0.08 }, "bias_v": 12, "margin_percent": 50
+    }
+    """)
   stdout = "No multiple of 100.00 µm up to the foil's radius will do.\n"
   with_tool(() => {
-    expect run_command("gap --step 100 -", input: tiny_foil)
-      == CommandResult { exit_code: 1, stdout }
+    expect tiny.run("gap --step 100") == CommandResult { exit_code: 1, stdout }
   })
 }
 
 test "a design that's refused, or has no gap, gets the same answer with a step" with scenarios {
-  (from, to, exit_code) = each(("50", "1000000", 1), ("4.45", "0.09", 2))
+  (path, value, exit_code) = each(("margin_percent", "1000000", 1), ("foil.radius_mm", "0.09", 2))
+  drawn = example().set(path, value)
   with_tool(() => {
-    answer = run_edited("gap --step 100", from, to)
-    expect answer.exit_code == exit_code and answer == run_edited("gap", from, to)
+    answer = drawn.run("gap --step 100")
+    expect answer.exit_code == exit_code and answer == drawn.run("gap")
   })
 }
 
@@ -1007,7 +983,7 @@ test "every command refuses a step that's out of range, or not in hundredths" wi
 }
 
 test "search rates each candidate at its rounded gap" with scenarios {
-  input = with_search(
+  drawn = example().with_search(
     `"tension_n_per_m": [2650, 2800], "backplate_radius_mm": [2.4, 2.6], "min_resonance_khz": 20`
   )
   stdout = """
@@ -1042,12 +1018,12 @@ test "search rates each candidate at its rounded gap" with scenarios {
 
     """
   with_tool(() => {
-    expect run_command("search --step 0.43 -", input) == CommandResult { stdout }
+    expect drawn.run("search --step 0.43") == CommandResult { stdout }
   })
 }
 
 test "search widens a gap in whole steps" with scenarios {
-  input = with_search(
+  drawn = example().with_search(
     `"tension_n_per_m": [2800, 3000, 3160], "backplate_radius_mm": [3.6], "max_spread_db": 2`
   )
   stdout = """
@@ -1078,27 +1054,27 @@ test "search widens a gap in whole steps" with scenarios {
 
     """
   with_tool(() => {
-    expect run_command("search --step 2.5 -", input) == CommandResult { stdout }
+    expect drawn.run("search --step 2.5") == CommandResult { stdout }
   })
 }
 
 // The slacker foil needs 14.37 µm. Its nearest multiple of 7 is 14, which would miss the margin.
 test "the step can change which candidate is best" with scenarios {
-  input = with_search(`"tension_n_per_m": [2800, 3160]`)
+  drawn = example().with_search(`"tension_n_per_m": [2800, 3160]`)
   with_tool(() => {
-    expect run_command("search -", input).stdout.contains("The best is number 1")
-    stdout = run_command("search --step 7 -", input).stdout
+    expect drawn.run("search").stdout.contains("The best is number 1")
+    stdout = drawn.run("search --step 7").stdout
     expect stdout.lines()[2].starts_with("1     2800    3.6  21.00")
     expect stdout.contains("The best is number 2")
-    expect stdout.ends_with(run_command("gap --step 7 -", input).stdout)
+    expect stdout.ends_with(drawn.run("gap --step 7").stdout)
   })
 }
 
 // A half-inch capsule whose outer 50 µm is a rim that stands 18 µm above the face. Each of the
 // face's points and each circle of holes is in JSON.
-fn rimmed(tension: Int, face: [Text] = [], holes: [Text] = []) -> Text {
+fn rimmed(tension: Int, face: [Text] = [], holes: [Text] = []) -> DesignFile {
   profile = face + [profile_point(4.4, 18), profile_point(4.4001, 0)]
-  """
+  DesignFile("""
     \{
       "foil": \{ "radius_mm": 4.45, "tension_n_per_m": {tension}, "mass_g_per_m2": 44.5 },
       "gap_um": 2, "bias_v": 200, "margin_percent": 2, "search": \{ "min_resonance_khz": 20 },
@@ -1106,14 +1082,14 @@ fn rimmed(tension: Int, face: [Text] = [], holes: [Text] = []) -> Text {
         "radius_mm": 4.45, "profile": [{profile.join(", ")}], "holes": [{holes.join(", ")}]
       }
     }
-    """
+    """)
 }
 
 fn profile_point(radius_mm: F64, depth_um: Int) -> Text {
   "\{ \"radius_mm\": {radius_mm.to_fixed(4)}, \"depth_um\": {depth_um} }"
 }
 
-fn rimmed_grooves() -> Text {
+fn rimmed_grooves() -> DesignFile {
   var face = List<Text>()
   for groove in 0..13 {
     for (offset_mm, depth_um) in [(0.15, 18), (0.1501, 218), (0.3, 218), (0.3001, 18)] {
@@ -1156,7 +1132,7 @@ test "grooves inside a raised rim get both edge cautions" with scenarios {
 
     """
   with_tool(() => {
-    expect run_command("solve -", input: rimmed_grooves()) == CommandResult { stdout }
+    expect rimmed_grooves().run("solve") == CommandResult { stdout }
   })
 }
 
@@ -1178,7 +1154,7 @@ test "a gap that's recommended over grooves and a rim gets both edge cautions" w
 
     """
   with_tool(() => {
-    expect run_command("gap -", input: rimmed_grooves()) == CommandResult { stdout }
+    expect rimmed_grooves().run("gap") == CommandResult { stdout }
   })
 }
 
@@ -1197,8 +1173,7 @@ test "a candidate with many small holes inside a rim names both edge cautions" w
 
     """
   with_tool(() => {
-    expect run_command("search -", input: rimmed(400, holes: holes))
-      == CommandResult { exit_code: 1, stdout }
+    expect rimmed(400, holes: holes).run("search") == CommandResult { exit_code: 1, stdout }
   })
 }
 
@@ -1214,25 +1189,22 @@ test "a rim on a plain face gets no caution" with scenarios {
     Recommended gap: 1.99 µm
 
     """
-  with_tool(() => {
-    expect run_command("gap -", input: rimmed(590)) == CommandResult { stdout }
-  })
+  with_tool(() => { expect rimmed(590).run("gap") == CommandResult { stdout } })
 }
 
 // With 3160 N/m, its spread is 1.21 dB at its first gap, 1.09 dB near 18 µm and 1.46 dB at 100 µm.
-fn dipping(members: Str) -> Text {
-  with_search(members)
-    .replace(`"radius_mm": 3.6,` + "\n", `"radius_mm": 3,`)
-    .replace(`"stray_capacitance_pf": 1.5`, `"stray_capacitance_pf": 5`)
-    .replace(`"minus": 1, "plus": 0.5`, `"minus": 0.1, "plus": 0.1`)
-    .replace(
-      `"bias_v": { "minus": 2, "plus": 2 }`,
-      `"backplate_radius_mm": { "minus": 0.1, "plus": 0.1 }`,
-    )
+fn dipping() -> DesignFile {
+  tenth = `{ "minus": 0.1, "plus": 0.1 }`
+  example()
+    .set("backplate.radius_mm", "3")
+    .set("stray_capacitance_pf", "5")
+    .set("tolerances.gap_um", tenth)
+    .set("tolerances.backplate_radius_mm", tenth)
+    .without("tolerances.bias_v")
 }
 
 test "search widens a gap into a dip in the spread, though 100 µm wouldn't do" with scenarios {
-  input = dipping(`"tension_n_per_m": [3160, 6000], "max_spread_db": 1.15`)
+  drawn = dipping().with_search(`"tension_n_per_m": [3160, 6000], "max_spread_db": 1.15`)
   stdout = """
     #  tension  plate    gap  lowest  highest  spread  resonance  verdict
            N/m     mm     µm   mV/Pa    mV/Pa      dB        kHz
@@ -1259,13 +1231,11 @@ test "search widens a gap into a dip in the spread, though 100 µm wouldn't do" 
     Recommended gap: 13.45 µm
 
     """
-  with_tool(() => {
-    expect run_command("search -", input) == CommandResult { stdout }
-  })
+  with_tool(() => { expect drawn.run("search") == CommandResult { stdout } })
 }
 
 test "search finds the first spacer in a narrow dip" with scenarios {
-  input = dipping(`"max_spread_db": 1.093`)
+  drawn = dipping().with_search(`"max_spread_db": 1.093`)
   stdout = """
     #  tension  plate    gap  lowest  highest  spread  resonance  verdict
            N/m     mm     µm   mV/Pa    mV/Pa      dB        kHz
@@ -1292,12 +1262,12 @@ test "search finds the first spacer in a narrow dip" with scenarios {
 
     """
   with_tool(() => {
-    expect run_command("search --step 0.5 -", input) == CommandResult { stdout }
+    expect drawn.run("search --step 0.5") == CommandResult { stdout }
   })
 }
 
 test "a candidate keeps its first gap if the dip doesn't reach the limit" with scenarios {
-  input = dipping(`"tension_n_per_m": [3160, 6000], "max_spread_db": 1.08`)
+  drawn = dipping().with_search(`"tension_n_per_m": [3160, 6000], "max_spread_db": 1.08`)
   stdout = """
     #  tension  plate    gap  lowest  highest  spread  resonance  verdict
            N/m     mm     µm   mV/Pa    mV/Pa      dB        kHz
@@ -1324,9 +1294,7 @@ test "a candidate keeps its first gap if the dip doesn't reach the limit" with s
     Recommended gap: 9.52 µm
 
     """
-  with_tool(() => {
-    expect run_command("search -", input) == CommandResult { stdout }
-  })
+  with_tool(() => { expect drawn.run("search") == CommandResult { stdout } })
 }
 
 test "gap rounds up to 20 µm, though 10 µm is nearer" with scenarios {
