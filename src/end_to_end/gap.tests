@@ -42,7 +42,7 @@ test "the recommended gap passes as it's printed, and the next one down doesn't"
   })
 }
 
-test "gap searches with the rings that were asked for, and reports with them" with scenarios {
+test "gap uses the same --rings to find its gap and to report on it" with scenarios {
   with_tool(
     () => for (count, gap) in [(10, "21.99"), (200, "21.94")] {
       options = "mic.json --bias 400 --rings {count}"
@@ -111,7 +111,7 @@ test "gap rounds up to 20 µm, though 10 µm is nearer" with scenarios {
   })
 }
 
-test "a multiple is kept, a tie goes to the wider one, and zero isn't one" with scenarios {
+test "a gap that's a multiple of the step is kept, and any other is rounded up" with scenarios {
   with_tool(() => {
     for step in ["0.01", "0.43", "13.76"] { expect_rounds_to(step, "13.76") }
     expect_rounds_to("0.64", "14.08")

@@ -1,40 +1,43 @@
 // The options and the design, which all of the commands read in the same way.
-import server/scenarios { run_command }
+import server/scenarios { CommandResult, run_command }
 import ../main { refusal, with_tool }
 import ./design_files { DesignFile, example }
 
-const commands: List<Text> = ["solve", "shape", "curve", "corners", "gap"]
+const commands: List<Text> = ["solve", "shape", "curve", "corners", "gap", "search"]
 
 fn expect_all_refuse(drawn: DesignFile, message: Str) {
-  for command in commands + ["search"] { expect drawn.run(command) == refusal(message) }
+  for command in commands { expect drawn.run(command) == refusal(message) }
 }
 
 fn numbers_up_to(last: Size) -> Text { "{List.filled_by(last, i => i + 1)}" }
 
 test "--bias and --gap do for every command what editing the design does" with scenarios {
+  drawn = example().with_mass()
   with_tool(
     () => for command in commands {
-      as_drawn = run_command("{command} mic.json")
-      biased = run_command("{command} mic.json --bias 250")
-      expect biased == example().set("bias_v", "250").run(command)
+      as_drawn = drawn.run(command)
+      biased = drawn.run("{command} --bias 250")
+      expect biased == drawn.set("bias_v", "250").run(command)
       expect biased.exit_code == 0 and (biased == as_drawn) == (command == "curve")
 
-      widened = run_command("{command} mic.json --gap 25")
-      expect widened == example().set("gap_um", "25").run(command)
-      expect widened.exit_code == 0 and (widened == as_drawn) == (command == "gap")
+      widened = drawn.run("{command} --gap 25")
+      chooses_its_gap = command == "gap" or command == "search"
+      expect widened == drawn.set("gap_um", "25").run(command)
+      expect widened.exit_code == 0 and (widened == as_drawn) == chooses_its_gap
     }
   )
 }
 
 test "every command heeds --rings, and takes 200 without it" with scenarios {
+  drawn = example().with_mass()
   with_tool(
     () => for command in commands {
-      usual = run_command("{command} mic.json")
-      coarse = run_command("{command} mic.json --rings 10")
-      expect run_command("{command} mic.json --rings 200") == usual
+      usual = drawn.run(command)
+      coarse = drawn.run("{command} --rings 10")
+      expect drawn.run("{command} --rings 200") == usual
       expect coarse.exit_code == 0 and coarse.stdout != usual.stdout
       for count in [9, 100_001] {
-        expect run_command("{command} mic.json --rings {count}")
+        expect drawn.run("{command} --rings {count}")
           == refusal("--rings must be 10 to 100000 (see --help)")
       }
     }
@@ -51,7 +54,7 @@ test "the commands that recommend no gap ignore --step" with scenarios {
 
 test "every command refuses a step that's out of range, or not in hundredths" with scenarios {
   with_tool(
-    () => for command in commands + ["search"] {
+    () => for command in commands {
       for step in ["0", "-0.5", "100.01"] {
         expect run_command("{command} --step {step} mic.json")
           == refusal("--step: must be from 0.01 to 100 (see --help)")
@@ -92,13 +95,34 @@ test "a design that's mistyped or can't be built is refused" with scenarios {
 }
 
 test "no command gives figures for a design that can't be built" with scenarios {
+  crowded = example().with_mass().set("backplate.holes.0.count", "13")
+  reason = "the holes of holes[0] run into each other"
+
+  // `search` refuses the candidate, and not the whole design.
+  stdout = """
+    #  tension  plate  gap  lowest  highest  spread  resonance  verdict
+           N/m     mm   µm   mV/Pa    mV/Pa      dB        kHz
+    1     3160    3.6    -       -        -       -          -  refused
+
+    Number 1 is refused: {reason}
+
+    Candidates that pass: 0 of 1.
+
+    """
   with_tool(() => {
     for command in commands {
-      expect example().set("backplate.holes.0.count", "13").run(command)
-        == refusal("the holes of holes[0] run into each other")
-      expect example().set("backplate.profile.1.radius_mm", "3.6").run(command)
-        == refusal(`"backplate.profile": must be in order of rising radius`)
+      expect crowded.run(command)
+        == if command == "search" {
+          CommandResult { exit_code: 1, stdout }
+        } else {
+          refusal(reason)
+        }
     }
+
+    expect_all_refuse(
+      example().with_mass().set("backplate.profile.1.radius_mm", "3.6"),
+      `"backplate.profile": must be in order of rising radius`,
+    )
   })
 }
 
@@ -110,7 +134,7 @@ test "a mass and a search change nothing for the commands that don't search" wit
     )
   )
   with_tool(
-    () => for command in commands {
+    () => for command in commands.filter(name => name != "search") {
       expect drawn.run(command) == run_command("{command} mic.json")
     }
   )

@@ -14,7 +14,7 @@ fn dipping() -> DesignFile {
     .without("tolerances.bias_v")
 }
 
-test "search widens a gap to meet the spread limit, if one up to 100 µm would" with scenarios {
+test "search widens a gap to meet the spread limit, or else keeps the first" with scenarios {
   drawn = example().with_search(
     `"tension_n_per_m": [3160, 1500, 1750, 4000, 2800], "backplate_radius_mm": [3], `
       + `"min_resonance_khz": 15.5, "max_spread_db": 1.8`
