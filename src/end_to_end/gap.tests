@@ -1,6 +1,6 @@
 // `gap`, without a step and then with one. Its cautions are in cautions.tests.
 import server/scenarios { CommandResult, run_command }
-import ../main { with_tool }
+import ../main { refusal, with_tool }
 import ./design_files { DesignFile, example }
 
 // With this step, the example gets this gap, with the figures and cautions that `corners` gives it.
@@ -58,6 +58,21 @@ test "gap recommends nothing if nothing passes" with scenarios {
   with_tool(() => {
     expect example().set("margin_percent", "1000000").run("gap")
       == CommandResult { exit_code: 1, stdout }
+  })
+}
+
+test "gap refuses a design whose holes run into each other at one corner" with scenarios {
+  inner = `{ "circle_radius_mm": 1.5, "count": 6, "diameter_mm": 0.8 }`
+  outer = `{ "circle_radius_mm": 2.35, "count": 6, "diameter_mm": 0.8 }`
+  drawn = example()
+    .set("backplate.holes", "[{inner}, {outer}]")
+    .set("tolerances", `{ "gap_um": { "minus": 1, "plus": 0.5 } }`)
+    .set("tolerances.hole_diameter_mm", `{ "minus": 0, "plus": 0.1 }`)
+  with_tool(() => {
+    expect drawn.run("gap") == refusal(
+      "at the tolerances gap -1, holes +0.1: holes[1] runs into holes[0] "
+        + "(first_hole_deg turns a circle of holes)"
+    )
   })
 }
 
@@ -139,6 +154,14 @@ test "gap recommends nothing if rounding takes it past the foil's radius" with s
   stdout = "No multiple of 100.00 µm up to the foil's radius will do.\n"
   with_tool(() => {
     expect tiny.run("gap --step 100") == CommandResult { exit_code: 1, stdout }
+  })
+}
+
+test "if no gap will do, gap says so and doesn't blame the step" with scenarios {
+  stdout = "No gap up to the foil's radius keeps a margin of 1000000% at every corner.\n"
+  with_tool(() => {
+    expect example().set("margin_percent", "1000000").run("gap --step 0.5")
+      == CommandResult { exit_code: 1, stdout }
   })
 }
 

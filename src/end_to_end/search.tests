@@ -224,6 +224,44 @@ test "each candidate names its own cautions, and only the best's are in full" wi
   with_tool(() => { expect drawn.run("search") == CommandResult { stdout } })
 }
 
+test "a row names its cautions in the order in which the best's are written" with scenarios {
+  drawn = two_large_holes()
+    .set("backplate.holes.0.diameter_mm", "2.1")
+    .set("margin_percent", "1")
+    .set("tolerances.gap_um", `{ "minus": 1, "plus": 1 }`)
+    .with_search(`"backplate_radius_mm": [3.6, 4.3]`)
+  stdout = """
+    #  tension  plate    gap  lowest  highest  spread  resonance  verdict
+           N/m     mm     µm   mV/Pa    mV/Pa      dB        kHz
+    1     3160    3.6  69.32  69.413   82.233    1.48      22.91  passes (caution: edges, margin, holes)
+    2     3160    4.3  70.82  57.886   72.102    1.91      22.91  passes (caution: margin)
+
+    Candidates that pass: 2 of 2.
+    The best is number 1, with a tension of 3160 N/m and a backplate radius of 3.6 mm.
+
+    #  gap  pull-in  margin  capacitance  sensitivity  verdict
+        µm        V                   pF        mV/Pa
+    1   -1   3595.8   1.00%       5.6959       82.233  passes
+    2   +1   3754.9   5.47%       5.1974       69.413  passes
+
+    Corners that keep a margin of 1% at a gap of 69.32 µm: 2 of 2.
+    The worst is number 1, with 1.00%.
+
+    Caution: the field at the backplate's edges, steps and holes is left out.
+    Here that may put the pull-in voltage roughly 2% too high.
+
+    Caution: the margin is too small to cover the field at the edges, so the foil may collapse.
+
+    Caution: holes this large may put the pull-in voltage several percent too high.
+
+    Recommended gap: 69.32 µm
+
+    """
+  with_tool(() => {
+    expect drawn.run("search --bias 3560") == CommandResult { stdout }
+  })
+}
+
 test "a best with all three cautions passes, and is reported as gap reports it" with scenarios {
   drawn = two_large_holes().with_search("").set("margin_percent", "1")
   with_tool(() => {

@@ -87,6 +87,44 @@ test "search widens a gap in whole steps" with scenarios {
   })
 }
 
+test "a coarse step widens a gap as far as its last multiple within 100 µm" with scenarios {
+  drawn = example_with_no_margin()
+    .with_search(`"tension_n_per_m": [2400, 3160, 4000], "max_spread_db": 1.2`)
+  stdout = """
+    #  tension  plate    gap  lowest  highest  spread  resonance  verdict
+           N/m     mm     µm   mV/Pa    mV/Pa      dB        kHz
+    1     2400    3.6  30.00  6.5547   8.0292    1.77      19.29  spread too wide
+    2     3160    3.6  90.00  1.4093   1.6174    1.20      22.33  passes (caution: edges)
+    3     4000    3.6  60.00  1.8738   2.1278    1.11      25.26  passes (caution: edges)
+
+    Candidates that pass: 2 of 3.
+    The best is number 3, with a tension of 4000 N/m and a backplate radius of 3.6 mm.
+
+    #  tension   gap  bias  pull-in    margin  capacitance  sensitivity  verdict
+           N/m    µm     V        V                     pF        mV/Pa
+    1     -160    -1    -2   3044.4  1437.62%       5.3312       2.0856  passes
+    2     +160    -1    -2   3168.8  1500.40%       5.3310       1.9312  passes
+    3     -160  +0.5    -2   3158.7  1495.30%       5.2007       2.0236  passes
+    4     +160  +0.5    -2   3287.6  1560.45%       5.2005       1.8738  passes
+    5     -160    -1    +2   3044.4  1407.17%       5.3314       2.1278  passes
+    6     +160    -1    +2   3168.8  1468.71%       5.3311       1.9703  passes
+    7     -160  +0.5    +2   3158.7  1463.71%       5.2008       2.0646  passes
+    8     +160  +0.5    +2   3287.6  1527.57%       5.2006       1.9118  passes
+
+    Corners that keep a margin of 0% at a gap of 60 µm: 8 of 8.
+    The worst is number 5, with 1407.17%.
+
+    Caution: the field at the backplate's edges, steps and holes is left out.
+    Here that may put the pull-in voltage roughly 2% too high.
+
+    Recommended gap: 60.00 µm
+
+    """
+  with_tool(() => {
+    expect drawn.run("search --step 30") == CommandResult { stdout }
+  })
+}
+
 test "a widened candidate has the cautions of its wider gap, and not of its first" with scenarios {
   with_tool(
     () => for (limit, caution) in [(9.0, "margin"), (1.2, "edges")] {
