@@ -153,7 +153,7 @@ The default of 200 rings comes this close to 4,000, in tests at 30% and 90% of t
 |-|-|-|
 | The example | 0.01% | 0.01% |
 | A gentle profile: slopes up to 29 µm per mm, under a half-inch foil, with a gap of 10 to 40 µm | 0.01% | 0.05% |
-| A ridge 0.2 mm wide by the rim | 0.1% | 0.2% |
+| A ridge 0.2 mm wide by the clamp | 0.1% | 0.2% |
 
 Closer to pull-in, the errors in the last column grow: the example's sensitivity is 0.07% high at
 621.6 V. A post much narrower than a ring can be off by a few percent, and so can any steep profile

@@ -1,8 +1,8 @@
 // Balances the foil's tension against the backplate's attraction, in SI units.
 //
 // The tension around each circle carries all the load inside it. So the center's deflection and the
-// voltage fix each ring in turn, working outward, and the foil is in balance if that leaves the rim
-// where it's clamped. However many rings there are, this is one equation in two unknowns.
+// voltage fix each ring in turn, working outward, and the foil is in balance if that leaves it with
+// no deflection at the clamp. However many rings there are, this is one equation in two unknowns.
 import ./capsule { Ring }
 
 pub const permittivity = 8.8594e-12  // Of air, in F/m.
@@ -36,23 +36,24 @@ pub fn Varying.add_slopes(edit self, other: Varying, factor: F64) {
 pub type Shape {
   pub readonly drive: F64,
   pub readonly deflections: List<Varying>,  // One for each ring, toward the backplate.
-  pub readonly rim: Varying,
+  pub readonly at_clamp: Varying,  // The deflection at the foil's edge, which balance makes 0.
 }
 
 pub fn Shape.center(self) -> F64 { @deflections[0].value }
 
 pub fn Shape.voltage(self) -> F64 { @drive.sqrt() }
 
-// How fast a ring moves as the shape goes on along its branch, which leaves the rim in place. Only
-// the ratios between rings mean anything.
+// How fast a ring moves as the shape goes on along its branch, which leaves the clamp in place.
+// Only the ratios between rings mean anything.
 pub fn Shape.speed(self, ring: Size) -> F64 {
-  @deflections[ring].by_drive * @rim.by_center - @deflections[ring].by_center * @rim.by_drive
+  @deflections[ring].by_drive * @at_clamp.by_center
+    - @deflections[ring].by_center * @at_clamp.by_drive
 }
 
 // Whether the foil springs back from every small disturbance. The derivatives by the center are
 // positive multiples of the stiffness matrix's leading minors, so this is Sylvester's criterion.
 pub fn Shape.is_stable(self) -> Bool {
-  @rim.by_center > 0.0 and @deflections.all(deflection => deflection.by_center > 0.0)
+  @at_clamp.by_center > 0.0 and @deflections.all(deflection => deflection.by_center > 0.0)
 }
 
 // What is held fixed while a shape settles. The drive won't do near the turning point, where two
@@ -63,7 +64,7 @@ pub type Hold = drive | ring(index: Int, deflection: F64)
 pub fn settle(rings: [Ring], center: F64, drive: F64, hold: Hold) -> Shape? {
   var shape = try work_outward(rings, center, drive)
   for _ in 0..max_corrections {
-    rim = shape.rim
+    at_clamp = shape.at_clamp
     slip = match hold {
       :drive => Varying { by_drive: 1.0 }
       :ring(index, wanted) => Varying {
@@ -73,9 +74,9 @@ pub fn settle(rings: [Ring], center: F64, drive: F64, hold: Hold) -> Shape? {
     }
 
     allowed = accuracy * shape.center()
-    if rim.value.abs() <= allowed and slip.value.abs() <= allowed { return shape }
+    if at_clamp.value.abs() <= allowed and slip.value.abs() <= allowed { return shape }
 
-    (center_change, drive_change) = cancel(rim, rim.value, slip, slip.value)
+    (center_change, drive_change) = cancel(at_clamp, at_clamp.value, slip, slip.value)
     shape = try work_outward(rings, shape.center() + center_change, shape.drive + drive_change)
   }
 
@@ -111,5 +112,5 @@ fn work_outward(rings: [Ring], center: F64, drive: F64) -> Shape? {
     deflection.add_scaled(load, -ring.compliance)
   }
 
-  Shape { drive, deflections, rim: deflection }
+  Shape { drive, deflections, at_clamp: deflection }
 }

@@ -98,7 +98,7 @@ pub fn narrowest_gap(rings: [Ring], shape: Shape) -> F64 {
   narrowest
 }
 
-// Edge 0 is the center, and the last is the rim.
+// Edge 0 is the center, and the last is the clamp.
 fn edge_deflection(rings: [Ring], shape: Shape, edge: Int) -> F64 {
   if edge == 0 { return shape.center() }
   if edge == rings.size { return 0.0 }
@@ -130,8 +130,8 @@ fn step(rings: [Ring], from: Shape, stride: F64) -> Shape {
 }
 
 fn try_step(rings: [Ring], from: Shape, stride: F64) -> Shape? {
-  // This is the direction that leaves the rim in place.
-  (center_speed, drive_speed) = (-from.rim.by_drive, from.rim.by_center)
+  // This is the direction that leaves the clamp in place.
+  (center_speed, drive_speed) = (-from.at_clamp.by_drive, from.at_clamp.by_center)
   var leader = 0, leader_speed = 0.0, fastest = 0.0
   for i, deflection in from.deflections {
     electrode = rings[i].electrode else continue

@@ -69,17 +69,17 @@ test "the turn is listed once, even if a step lands on it" {
   expect_one_turn(sketch.capsule().rings(30))
 }
 
-fn ridge_by_the_rim(floor_um: NonNegative) -> List<Ring> {
+fn ridge_by_the_clamp(floor_um: NonNegative) -> List<Ring> {
   profiled([(4.1, floor_um), (4.101, 0.0), (4.3, 0.0), (4.301, floor_um)]).rings(100)
 }
 
-test "the turn is followed where a ridge by the rim pulls in" {
-  expect_one_turn(ridge_by_the_rim(each(80.0, 2000.0)))
+test "the turn is followed where a ridge by the clamp pulls in" {
+  expect_one_turn(ridge_by_the_clamp(each(80.0, 2000.0)))
 }
 
 // The floor has to be near enough to pull, so that it lets go as the voltage falls.
 test "the branch is followed where the center moves back" {
-  centers = curve(ridge_by_the_rim(80.0)).map(point => point.center)
+  centers = curve(ridge_by_the_clamp(80.0)).map(point => point.center)
   expect any i in 1..centers.size { centers[i] < centers[i - 1] }
 }
 
@@ -129,7 +129,7 @@ test "the curve ends where the foil reaches the tip of a needle" {
     and last.center.is_near(20e-6, 1e-11)
 }
 
-test "where the plate is highest at the rim, the foil never narrows the gap there" {
+test "where the plate is highest at the clamp, the foil never narrows the gap there" {
   rings = profiled([(0.0, 50.0), (4.5, 0.0)]).rings(10)
   expect narrowest_gap(rings, shape_at(rings, 500.0)).is_near(20e-6, 1e-18)
 }

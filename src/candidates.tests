@@ -57,7 +57,11 @@ fn first_gap(drawn: Design) -> Hundredths {
 }
 
 // The gap and the verdict of a design's one candidate, under a spread limit.
-fn limited_to(spread_db: F64, take drawn: Design, step: Step = 0.01) -> (Int, rating.Verdict) {
+fn limited_to(
+  spread_db: F64,
+  take drawn: Design,
+  step: Step = 0.01,
+) -> (Int, rating.LimitsVerdict) {
   drawn.search.max_spread_db = spread_db
   :rated(figures) = try_all(drawn, step, 10)[0].outcome else panic("the design has a gap")
   (figures.gap, figures.verdict(drawn.search))
@@ -198,7 +202,7 @@ fn Entry.rating(self) -> Rating {
     lowest_sensitivity: F64(@lowest),
     highest_sensitivity: if @is_wide { 100.0 } else { F64(8 - @lowest) },
     resonance_khz: if @is_slow { 19.0 } else { 21.0 },
-    fringing_error: if @has_cautions { 0.5 } else { 0.0 },
+    edge_estimate: if @has_cautions { 0.5 } else { 0.0 },
     has_thin_margin: @has_cautions,
     has_large_holes: @has_cautions,
   }

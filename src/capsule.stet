@@ -25,7 +25,7 @@ pub fn Capsule.flaw(self) -> Text? {
 }
 
 // Where the foil is clamped. A backplate of the same size may come out a hair wider by rounding.
-pub fn Capsule.rim_mm(self) -> F64 { max(@foil_radius_mm, @backplate.radius_mm) }
+pub fn Capsule.clamp_radius_mm(self) -> F64 { max(@foil_radius_mm, @backplate.radius_mm) }
 
 // One ring of the foil, in SI units. Its load acts at its middle radius.
 pub data Ring {
@@ -101,7 +101,7 @@ fn Capsule.breaks_mm(self) -> List<F64> {
     if inner < point.radius_mm < @backplate.radius_mm { breaks.push(point.radius_mm) }
   }
 
-  breaks.extend([@backplate.radius_mm, @rim_mm()])
+  breaks.extend([@backplate.radius_mm, @clamp_radius_mm()])
   breaks.dedup()
   breaks
 }
@@ -118,8 +118,7 @@ fn Capsule.extend_edges(self, edit edges: List<F64>, outer_mm: F64, count: RingC
 // Where to cut a ring so that each part has nearly one gap, which is to within 1.5% at 200 rings.
 //
 // The cuts slide as the gap changes, and a new part grows from nothing. If one appeared all at
-// once, the pull-in voltage would jump, and the search for the smallest gap relies on its rising
-// steadily.
+// once, the pull-in voltage would jump, and finding the smallest gap relies on its rising steadily.
 fn Capsule.slope_cuts_mm(self, inner_mm: F64, outer_mm: F64, count: RingCount) -> List<F64> {
   if not @is_over_plate(inner_mm, outer_mm) { return [] }
   (inner_gap, outer_gap) = (@gap_um_at(inner_mm), @gap_um_at(outer_mm))

@@ -4,7 +4,7 @@ import ./backplate { ProfilePoint }
 import ./capsule { RingCount }
 import ./design { BadDesign, Design }
 import ./extremes { Extreme, combinations }
-import ./margin { Trial, Verdict }
+import ./margin { Trial, MarginVerdict }
 import ./operating
 import ./tolerances { Quantity }
 
@@ -12,13 +12,13 @@ pub data Corner {
   extremes: List<Extreme>,  // One for each varied quantity.
   trial: Trial,
   pull_in: F64,
-  fringing_error: F64,
+  edge_estimate: F64,
   response: Response?,  // This is none if the foil collapses.
 }
 
 pub data Response { capacitance: F64, sensitivity: F64 }
 
-pub fn Corner.verdict(self) -> Verdict { @trial.verdict(@pull_in) }
+pub fn Corner.verdict(self) -> MarginVerdict { @trial.verdict(@pull_in) }
 
 pub fn Corner.passes(self) -> Bool {
   claim result == (@keeps_margin() and operating.holds(@pull_in, @trial.bias_v))
@@ -26,7 +26,7 @@ pub fn Corner.passes(self) -> Bool {
   @verdict() == :passes
 }
 
-pub fn Corner.has_thin_margin(self) -> Bool { @trial.has_thin_margin(@pull_in, @fringing_error) }
+pub fn Corner.has_thin_margin(self) -> Bool { @trial.has_thin_margin(@pull_in, @edge_estimate) }
 
 pub fn Corner.has_large_holes(self) -> Bool { @trial.capsule.backplate.has_large_holes() }
 
@@ -68,8 +68,8 @@ pub fn solve(drawn: Design, choice: [Extreme], ring_count: RingCount) -> Corner 
 
   claim if succeeds {
     identical(
-      result.fringing_error,
-      operating.solve(result.trial.capsule, result.trial.bias_v, ring_count).fringing_error,
+      result.edge_estimate,
+      operating.solve(result.trial.capsule, result.trial.bias_v, ring_count).edge_estimate,
     )
   }
 
@@ -84,7 +84,7 @@ pub fn solve(drawn: Design, choice: [Extreme], ring_count: RingCount) -> Corner 
     extremes: choice,
     trial,
     pull_in: solved.pull_in,
-    fringing_error: solved.fringing_error,
+    edge_estimate: solved.edge_estimate,
     response,
   }
 }

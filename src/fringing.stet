@@ -4,17 +4,18 @@ import ./backplate { HoleCircle }
 import ./balance { Shape }
 import ./capsule { Capsule, Ring }
 
-// Roughly the share by which the pull-in voltage of these rings is too high, for leaving out the
-// field that spreads past the metal's edges. `turn` is their shape at that voltage.
+// The edge estimate is roughly the share by which the pull-in voltage of these rings is too high,
+// for leaving out the field that spreads past the metal's edges. `turn` is their shape at that
+// voltage.
 //
 // This is the largest of four views. The one at the turn, with the metal as drawn, is nearest the
 // truth. A flat foil's can be far higher or lower. Both are also taken with any raised rim cut
 // down, so that its strong pull, which moves little, can't water down what the rest earns.
-pub fn estimate(capsule: Capsule, rings: [Ring], turn: Shape) -> F64 {
+pub fn edge_estimate(capsule: Capsule, rings: [Ring], turn: Shape) -> F64 {
   var largest = 0.0
   for cut in [no_cut, rim_cut(rings, turn)] {
-    for foil in [Foil.flat, Foil.turning(turn)] {
-      largest = max(largest, View { capsule, rings, foil, cut }.error())
+    for pose in [Pose.flat, Pose.turning(turn)] {
+      largest = max(largest, View { capsule, rings, pose, cut }.edge_estimate())
     }
   }
 
@@ -26,19 +27,26 @@ data Cut { first_ring: Size, gap: F64 }
 
 const no_cut = Cut { first_ring: 0, gap: 0.0 }
 
-// A rim lies where the foil moves less than a quarter as far as its center, and stands above the
-// face just inside it, where the foil moves up to half as far.
+// A rim is raised metal on the backplate. It lies where the foil moves less than a quarter as far
+// as its center, and stands above the face just inside it, where the foil moves up to half as far.
 fn rim_cut(rings: [Ring], turn: Shape) -> Cut {
-  inner = turn.deflections.count(deflection => deflection.value >= turn.center() / 2.0)
-  outer = turn.deflections.count(deflection => deflection.value >= turn.center() / 4.0)
+  inner = first_ring_moving_less(turn, turn.center() / 2.0)
+  outer = first_ring_moving_less(turn, turn.center() / 4.0)
   gap = rings[inner - 1..outer].filter_map(ring => ring.electrode?.gap).min() else return no_cut
   Cut { first_ring: outer, gap }
 }
 
-// One way of adding up the pull on a capsule's foil.
-type View { capsule: read Capsule, rings: [Ring], foil: Foil, cut: Cut }
+// Every load pulls toward the backplate, so no ring moves further than the one inside it. Those
+// that move at least this far therefore come first, and their count is the next one's index.
+fn first_ring_moving_less(shape: Shape, distance: F64) -> Size {
+  shape.deflections.count(deflection => deflection.value >= distance)
+}
 
-type Foil =
+// One way of adding up the pull on a capsule's foil.
+type View { capsule: read Capsule, rings: [Ring], pose: Pose, cut: Cut }
+
+// How a view takes the foil to lie.
+type Pose =
   | flat                 // All pull counts alike.
   | turning(read Shape)  // At pull-in, pull counts by how fast the foil is moving there.
 
@@ -48,16 +56,16 @@ const least_clearance_share = 0.2
 // What's left of a gap under a ring.
 fn View.clearance(self, ring: Size, drawn_gap: F64) -> F64 {
   gap = if ring >= @cut.first_ring { max(drawn_gap, @cut.gap) } else { drawn_gap }
-  :turning(shape) = @foil else return gap
+  :turning(shape) = @pose else return gap
   max(gap - shape.deflections[ring].value, least_clearance_share * gap)
 }
 
 fn View.weight(self, ring: Size) -> F64 {
-  if @foil is :turning(shape) { shape.speed(ring) } else { 1.0 }
+  if @pose is :turning(shape) { shape.speed(ring) } else { 1.0 }
 }
 
 // Each pull here is an area over the square of its clearance.
-fn View.error(self) -> F64 {
+fn View.edge_estimate(self) -> F64 {
   var counted = 0.0
   var missed = @edge_fringe() + @capsule.backplate.holes.sum(holes => @hole_fringe(holes))
   for i, ring in @rings {
@@ -80,7 +88,7 @@ const fringe_reach = 2.0 / pi
 fn View.edge_fringe(self) -> F64 {
   plate_mm = @capsule.backplate.radius_mm
   (gap_mm, weight) = @clearance_mm_and_weight(plate_mm)
-  reached_mm = min(plate_mm + fringe_reach * gap_mm, @capsule.rim_mm())
+  reached_mm = min(plate_mm + fringe_reach * gap_mm, @capsule.clamp_radius_mm())
   weight * pi * (reached_mm.powi(2) - plate_mm.powi(2)) / gap_mm.powi(2)
 }
 

@@ -10,30 +10,33 @@ fn Capsule.solved(self, ring_count: RingCount = 200) -> Solution {
   operating.solve(self, 1e6, ring_count)
 }
 
-test "fringing is nothing for a plain disc, and fills in holes that are narrower than the gap" {
+test "the estimate is nothing for a plain disc, and fills in holes narrower than the gap" {
   var capsule = plain_disc()
-  expect capsule.solved().fringing_error.is_near(0.0, 1e-15)
+  expect capsule.solved().edge_estimate.is_near(0.0, 1e-15)
 
   // These take a hundredth of the plate.
   capsule.gap_um = 200.0
   capsule.backplate.holes = [HoleCircle { circle_radius_mm: 3.0, count: 81, diameter_mm: 0.1 }]
-  expect capsule.solved().fringing_error.is_near((1.0 / 0.99).sqrt() - 1.0, 1e-12)
+  expect capsule.solved().edge_estimate.is_near((1.0 / 0.99).sqrt() - 1.0, 1e-12)
 }
 
-test "fringing counts every circle of holes" {
+test "the estimate counts every circle of holes" {
   var capsule = Capsule { ..plain_disc(), gap_um: 200.0 }
   for circle_radius_mm in [2.0, 3.0, 4.0] {
     capsule.backplate.holes.push(HoleCircle { circle_radius_mm, count: 81, diameter_mm: 0.1 })
   }
 
-  expect capsule.solved().fringing_error.is_near((1.0 / 0.97).sqrt() - 1.0, 1e-12)
+  expect capsule.solved().edge_estimate.is_near((1.0 / 0.97).sqrt() - 1.0, 1e-12)
 
   // At this gap the field reaches halfway to each hole's center, and leaves a quarter of it open.
   capsule.gap_um = 25.0 * pi / 2.0
-  expect capsule.solved().fringing_error.is_near(((1.0 - 0.03 / 4.0) / 0.97).sqrt() - 1.0, 1e-12)
+  expect capsule.solved().edge_estimate.is_near(((1.0 - 0.03 / 4.0) / 0.97).sqrt() - 1.0, 1e-12)
 }
 
-test "fringing is the same whether the plate ends or drops far away" (sketch: Sketch, skirt: u8) {
+test "the estimate is the same whether the plate ends or drops far away" (
+  sketch: Sketch,
+  skirt: u8,
+) {
   var ended = sketch.capsule()
   ended.backplate.radius_mm = 3.4
   last = ended.backplate.profile[3]
@@ -43,21 +46,21 @@ test "fringing is the same whether the plate ends or drops far away" (sketch: Sk
     ProfilePoint { ..last, radius_mm: 3.4 },
     ProfilePoint { radius_mm: 3.401, depth_um: 20_000.0 },
   ]
-  expect dropped.solved().fringing_error.is_near(ended.solved().fringing_error, 3e-4)
+  expect dropped.solved().edge_estimate.is_near(ended.solved().edge_estimate, 3e-4)
 }
 
-test "fringing owes nothing to depth that's drilled away" (depth: u16, gap: u8) {
+test "the estimate owes nothing to depth that's drilled away" (depth: u16, gap: u8) {
   var drilled = profiled([(0.0, F64(depth)), (0.9, 0.0)]), level = plain_disc()
   hole = HoleCircle { circle_radius_mm: each(0.0, 0.05), count: 1, diameter_mm: 2.0 }
   (drilled.gap_um, level.gap_um) = (1.0 + F64(gap), 1.0 + F64(gap))
   drilled.backplate.holes = [hole]
   level.backplate.holes = [hole]
-  expect drilled.solved().fringing_error.is_near(level.solved().fringing_error, 1e-12)
+  expect drilled.solved().edge_estimate.is_near(level.solved().edge_estimate, 1e-12)
 }
 
-// These errors come from solving Laplace's equation on a grid of 1.25 µm, under a flat foil.
-test "fringing at a step or a bevel is close to that of the full field" {
-  (width_mm, depth_um, error) = each(
+// These shares come from solving Laplace's equation on a grid of 1.25 µm, under a flat foil.
+test "the estimate at a step or a bevel is close to that of the full field" {
+  (width_mm, depth_um, full_field) = each(
     (0.00001, 450.0, 0.0393),
     (0.00001, 50.0, 0.0100),
     (0.00001, 10.0, 0.0010),
@@ -67,7 +70,7 @@ test "fringing at a step or a bevel is close to that of the full field" {
   boss.gap_um = 50.0
   boss.foil_radius_mm = 1.5
   boss.backplate.radius_mm = 1.5
-  expect boss.solved().fringing_error.is_near(error, 0.0025)
+  expect boss.solved().edge_estimate.is_near(full_field, 0.0025)
 }
 
 // Some neighbors among 13 circles that are 0.3 mm apart, counted from 1.
@@ -135,7 +138,7 @@ test "the estimate covers what holes narrower than the gap add to the pull-in vo
   var drilled = copy solid
   drilled.backplate.holes = band.holes(0.1)
   solved = drilled.solved(ring_count: 100)
-  expect solved.fringing_error
+  expect solved.edge_estimate
     >= 0.9 * (solved.pull_in / solid.solved(ring_count: 100).pull_in - 1.0)
 }
 
@@ -150,12 +153,12 @@ fn expect_rim_hides_nothing(face: Face, rim: Rim) {
 
     // The estimate is rough, so it may slip by 3%. And as the rim takes a part in the collapse, the
     // rest's edges really do matter less.
-    expect rimmed.fringing_error >= (0.97 - 10.0 * moved) * rest.fringing_error
+    expect rimmed.edge_estimate >= (0.97 - 10.0 * moved) * rest.edge_estimate
 
     // But that never makes the worse capsule look the safer. The two have different rings, which
     // leaves their pull-in voltages uncertain by 0.01%.
-    expect rimmed.pull_in / (1.0 + rimmed.fringing_error)
-      <= 1.0001 * rest.pull_in / (1.0 + 0.97 * rest.fringing_error)
+    expect rimmed.pull_in / (1.0 + rimmed.edge_estimate)
+      <= 1.0001 * rest.pull_in / (1.0 + 0.97 * rest.edge_estimate)
     share *= 0.75
   }
 }
@@ -202,12 +205,12 @@ test "the estimate is as close as README.md says for grooves, with and without a
 
   levels.extend([(4.4, 20.0), (4.45, rim_um)])
   solved = terraced(310.0, levels).solved(ring_count: 100)
-  expect solved.fringing_error.is_near(solved.pull_in / full_field - 1.0, 0.003)
+  expect solved.edge_estimate.is_near(solved.pull_in / full_field - 1.0, 0.003)
 }
 
 test "the estimate for a thin ridge is within a quarter of the full field's" {
   (width_mm, full_field) = each((0.1, 1874.6), (0.01, 3199.6), (0.0004, 3739.4))
   ridge = [(2.0 - width_mm / 2.0, 120.0), (2.0 + width_mm / 2.0, 20.0), (4.45, 120.0)]
   solved = terraced(3000.0, ridge).solved(ring_count: 100)
-  expect (solved.fringing_error / (solved.pull_in / full_field - 1.0)).is_near(1.0, 0.25)
+  expect (solved.edge_estimate / (solved.pull_in / full_field - 1.0)).is_near(1.0, 0.25)
 }

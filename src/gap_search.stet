@@ -1,11 +1,12 @@
-// Finds the smallest gap at which every corner keeps its margin, and rounds it to a spacer.
+// What `gap` does: finds the smallest gap at which every corner keeps its margin, and rounds it up
+// to a spacer.
 import ./amounts { Positive }
 import ./capsule { RingCount }
 import ./corners
 import ./design { Design }
 import ./extremes { Extreme, combinations }
 
-// The search counts hundredths of a micron, so the gap that's printed is exactly the one that
+// Gaps are counted in hundredths of a micron, so the one that's printed is exactly the one that
 // passed.
 pub type Hundredths = Int where 1 <= it <= 100_000_000
 

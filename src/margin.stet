@@ -6,13 +6,13 @@ import ./operating
 // A capsule, and what's asked of it.
 pub data Trial { capsule: Capsule, bias_v: Positive, margin_percent: NonNegative }
 
-pub table Verdict | label: Str {
-  passes          | "passes"
-  short           | "too little margin"
-  collapses       | "collapses"
+pub table MarginVerdict | label: Str {
+  passes                | "passes"
+  short                 | "too little margin"
+  collapses             | "collapses"
 }
 
-pub fn Trial.verdict(self, pull_in: F64) -> Verdict {
+pub fn Trial.verdict(self, pull_in: F64) -> MarginVerdict {
   claim if result == :passes { pull_in >= @bias_v * (1.0 + @margin_percent / 100.0) }
 
   // Even if no margin is asked for, a foil that would snap doesn't pass.
@@ -30,6 +30,6 @@ pub fn Trial.verdict(self, pull_in: F64) -> Verdict {
 pub fn Trial.kept_percent(self, pull_in: F64) -> F64 { 100.0 * (pull_in / @bias_v - 1.0) }
 
 // Whether the foil holds as solved, but by no more than the estimate for the field at the edges.
-pub fn Trial.has_thin_margin(self, pull_in: F64, fringing_error: F64) -> Bool {
-  operating.holds(pull_in, @bias_v) and pull_in <= @bias_v * (1.0 + fringing_error)
+pub fn Trial.has_thin_margin(self, pull_in: F64, edge_estimate: F64) -> Bool {
+  operating.holds(pull_in, @bias_v) and pull_in <= @bias_v * (1.0 + edge_estimate)
 }

@@ -11,7 +11,7 @@ const bulk_modulus = 1.4 * 101_325.0
 const pull_in_uncertainty = 1e-9
 
 // A capsule that collapses has no operating point, and so no sensitivity.
-pub data Solution { pull_in: F64, fringing_error: F64, point: OperatingPoint? }
+pub data Solution { pull_in: F64, edge_estimate: F64, point: OperatingPoint? }
 
 pub type OperatingPoint {
   pub readonly rings: List<Ring>,
@@ -31,8 +31,8 @@ pub fn solve(capsule: Capsule, bias: F64, ring_count: RingCount) -> Solution {
 
   claim if succeeds {
     identical(
-      result.fringing_error,
-      fringing.estimate(
+      result.edge_estimate,
+      fringing.edge_estimate(
         capsule,
         capsule.rings(ring_count),
         branch.turning_point(capsule.rings(ring_count)),
@@ -43,8 +43,8 @@ pub fn solve(capsule: Capsule, bias: F64, ring_count: RingCount) -> Solution {
   rings = capsule.rings(ring_count)
   turn = branch.turning_point(rings)
   pull_in = turn.voltage()
-  fringing_error = fringing.estimate(capsule, rings, turn)
-  if not holds(pull_in, bias) { return Solution { pull_in, fringing_error, point: none } }
+  edge_estimate = fringing.edge_estimate(capsule, rings, turn)
+  if not holds(pull_in, bias) { return Solution { pull_in, edge_estimate, point: none } }
 
   shape = branch.shape_at(rings, bias)
   point = OperatingPoint {
@@ -57,7 +57,7 @@ pub fn solve(capsule: Capsule, bias: F64, ring_count: RingCount) -> Solution {
     shape,
   }
 
-  Solution { pull_in, fringing_error, point }
+  Solution { pull_in, edge_estimate, point }
 }
 
 // Whether the foil stays off the backplate at this bias.
@@ -92,9 +92,9 @@ fn sensitivity(capsule: Capsule, rings: [Ring], shape: Shape) -> F64 {
 
   charge.add_slopes(active, voltage)
 
-  // One pascal across the foil has to leave both the rim and the charge as they were.
+  // One pascal across the foil has to leave both the clamp and the charge as they were.
   (center_change, drive_change) =
-    cancel(shape.rim, shape.rim.by_pressure, charge, charge.by_pressure)
+    cancel(shape.at_clamp, shape.at_clamp.by_pressure, charge, charge.by_pressure)
   voltage_fall = -drive_change / (2.0 * voltage)
   back_volume_mm3 = capsule.back_volume_mm3 else return voltage_fall
 

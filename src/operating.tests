@@ -45,7 +45,7 @@ test "more bias draws every ring of the offered shape closer, up to pull-in" (de
       deflection.value > shapes[i - 1].deflections[ring].value
     }
 
-    expect shapes[i].rim.value.abs() <= 1e-11 * shapes[i].center()
+    expect shapes[i].at_clamp.value.abs() <= 1e-11 * shapes[i].center()
   }
 }
 
@@ -162,7 +162,7 @@ test "200 rings are as good as README.md says for a gentle profile" (sketch: Ske
   expect_accuracy(sketch.capsule(), 0.01, 0.05)
 }
 
-test "200 rings are as good as README.md says for a ridge by the rim" {
+test "200 rings are as good as README.md says for a ridge by the clamp" {
   floor_um = each(80.0, 2000.0)
   ridged = profiled([(4.1, floor_um), (4.101, 0.0), (4.3, 0.0), (4.301, floor_um)])
   expect_accuracy(ridged, 0.1, 0.2)

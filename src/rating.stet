@@ -14,7 +14,7 @@ pub data Rating {
   lowest_sensitivity: F64,  // In V/Pa.
   highest_sensitivity: F64,
   resonance_khz: F64,     // The lowest of any corner.
-  fringing_error: F64,    // The largest of any corner.
+  edge_estimate: F64,     // The largest of any corner.
   has_thin_margin: Bool,  // At any corner.
   has_large_holes: Bool,  // At any corner.
 }
@@ -28,7 +28,7 @@ pub spec fn Rating.is_of(self, solved: [Corner], mass_g_per_m2: Positive) -> Boo
     and is_least(@lowest_sensitivity, sensitivities)
     and is_greatest(@highest_sensitivity, sensitivities)
     and is_least(@resonance_khz, resonances)
-    and is_greatest(@fringing_error, solved.map(corner => corner.fringing_error))
+    and is_greatest(@edge_estimate, solved.map(corner => corner.edge_estimate))
     and @has_thin_margin == solved.any(corner => corner.has_thin_margin())
     and @has_large_holes == solved.any(corner => corner.has_large_holes())
 }
@@ -66,13 +66,13 @@ pub fn at_gap(
 
   sensitivities = solved.map(sensitivity)
   resonances = solved.map(corner => resonance_khz(corner.trial.capsule, mass_g_per_m2))
-  fringing_errors = solved.map(corner => corner.fringing_error)
+  edge_estimates = solved.map(corner => corner.edge_estimate)
   Rating {
     gap,
     lowest_sensitivity: sensitivities.min() else panic("there's always a corner"),
     highest_sensitivity: sensitivities.max() else panic("there's always a corner"),
     resonance_khz: resonances.min() else panic("there's always a corner"),
-    fringing_error: fringing_errors.max() else panic("there's always a corner"),
+    edge_estimate: edge_estimates.max() else panic("there's always a corner"),
     has_thin_margin: solved.any(corner => corner.has_thin_margin()),
     has_large_holes: solved.any(corner => corner.has_large_holes()),
   }
@@ -90,13 +90,13 @@ pub fn resonance_khz(capsule: Capsule, mass_g_per_m2: Positive) -> F64 {
 
 pub fn Rating.spread_db(self) -> F64 { 20.0 * (@highest_sensitivity / @lowest_sensitivity).log10() }
 
-pub table Verdict   | label: Str {
-  resonance_too_low | "resonance too low"
-  spread_too_wide   | "spread too wide"
-  passes            | "passes"
+pub table LimitsVerdict | label: Str {
+  resonance_too_low     | "resonance too low"
+  spread_too_wide       | "spread too wide"
+  passes                | "passes"
 }
 
-pub fn Rating.verdict(self, limits: Search) -> Verdict {
+pub fn Rating.verdict(self, limits: Search) -> LimitsVerdict {
   claim (result == :resonance_too_low)
     == (limits.min_resonance_khz is some(least) and not (@resonance_khz >= least))
   claim if result != :resonance_too_low {

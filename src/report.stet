@@ -18,12 +18,12 @@ const holes_caution =
   "\nCaution: holes this large may put the pull-in voltage several percent too high.\n"
 
 // The verdict says that the foil holds, but the program's own estimate says that it wouldn't.
-spec fn is_in_doubt(trial: Trial, pull_in: F64, fringing_error: F64) -> Bool {
-  trial.verdict(pull_in) != :collapses and pull_in <= trial.bias_v * (1.0 + fringing_error)
+spec fn is_in_doubt(trial: Trial, pull_in: F64, edge_estimate: F64) -> Bool {
+  trial.verdict(pull_in) != :collapses and pull_in <= trial.bias_v * (1.0 + edge_estimate)
 }
 
 pub fn solution(trial: Trial, solved: Solution) -> Text {
-  claim if is_in_doubt(trial, solved.pull_in, solved.fringing_error) {
+  claim if is_in_doubt(trial, solved.pull_in, solved.edge_estimate) {
     result.contains(margin_caution)
   }
 
@@ -38,8 +38,8 @@ pub fn solution(trial: Trial, solved: Solution) -> Text {
     ["Verdict", "{trial.verdict(solved.pull_in).label}, at nominal dimensions"],
   ]
   earned = cautions(
-    solved.fringing_error,
-    has_thin_margin: trial.has_thin_margin(solved.pull_in, solved.fringing_error),
+    solved.edge_estimate,
+    has_thin_margin: trial.has_thin_margin(solved.pull_in, solved.edge_estimate),
     has_large_holes: trial.capsule.backplate.has_large_holes(),
   )
   point = solved.point
@@ -64,17 +64,17 @@ fn point_rows(point: OperatingPoint) -> List<List<Text>> {
 
 // The bowed shape at each tenth of the foil's radius.
 fn shape_table(trial: Trial, point: OperatingPoint) -> Text {
-  rim_mm = trial.capsule.foil_radius_mm
+  foil_radius_mm = trial.capsule.foil_radius_mm
   points = outline(trial, point)
   var rows: List<List<Text>> = [["radius mm", "deflection µm"]]
   for tenth in 0..=10 {
-    radius_mm = rim_mm * (F64(tenth) / 10.0)
+    radius_mm = foil_radius_mm * (F64(tenth) / 10.0)
     next = 1 + points[1..].partition_point(each => each.radius_mm < radius_mm)
     (inner, outer) = (points[next - 1], points[next])
     share = (radius_mm - inner.radius_mm) / (outer.radius_mm - inner.radius_mm)
     deflection_um = inner.deflection_um + share * (outer.deflection_um - inner.deflection_um)
     rows.push([
-      radius_mm.to_fixed(places(rim_mm)),
+      radius_mm.to_fixed(places(foil_radius_mm)),
       deflection_um.to_fixed(places(points[0].deflection_um)),
     ])
   }
@@ -83,7 +83,7 @@ fn shape_table(trial: Trial, point: OperatingPoint) -> Text {
 }
 
 pub fn recommendation(chosen: Design, solved: [Corner]) -> Text {
-  claim if solved.any(corner => is_in_doubt(corner.trial, corner.pull_in, corner.fringing_error)) {
+  claim if solved.any(corner => is_in_doubt(corner.trial, corner.pull_in, corner.edge_estimate)) {
     result.contains(margin_caution)
   }
 
@@ -101,7 +101,7 @@ pub fn no_multiple(step: Step) -> Text {
 }
 
 pub fn corner_list(drawn: Design, solved: [Corner]) -> Text {
-  claim if solved.any(corner => is_in_doubt(corner.trial, corner.pull_in, corner.fringing_error)) {
+  claim if solved.any(corner => is_in_doubt(corner.trial, corner.pull_in, corner.edge_estimate)) {
     result.contains(margin_caution)
   }
 
@@ -122,15 +122,15 @@ pub fn corner_list(drawn: Design, solved: [Corner]) -> Text {
 
   worst = solved.find_min_by(corner => corner.trial.kept_percent(corner.pull_in))
     else panic("there's always a corner")
-  fringing_errors = solved.map(corner => corner.fringing_error)
-  fringing_error = fringing_errors.max_by(error => error) else panic("there's always a corner")
+  edge_estimates = solved.map(corner => corner.edge_estimate)
+  edge_estimate = edge_estimates.max_by(estimate => estimate) else panic("there's always a corner")
   passing = solved.count(corner => corner.passes())
   unicode.format_table(rows, alignments)
     + "\nCorners that keep a margin of {drawn.margin_percent}% at a gap of {drawn.gap_um} µm: "
     + "{passing} of {solved.size}.\n"
     + "The worst is number {worst + 1}, with {kept(solved[worst].trial, solved[worst].pull_in)}.\n"
     + cautions(
-      fringing_error,
+      edge_estimate,
       has_thin_margin: solved.any(corner => corner.has_thin_margin()),
       has_large_holes: solved.any(corner => corner.has_large_holes()),
     )
@@ -194,7 +194,7 @@ fn candidate_row(number: Int, candidate: Candidate, limits: Search) -> List<Text
 
 fn caution_names(figures: Rating) -> Text {
   var names = List<Text>()
-  if figures.fringing_error >= fringing_worth_a_caution { names.push("edges") }
+  if figures.edge_estimate >= fringing_worth_a_caution { names.push("edges") }
   if figures.has_thin_margin { names.push("margin") }
   if figures.has_large_holes { names.push("holes") }
   if names.is_empty() { "" } else { " (caution: {names.join(", ")})" }
@@ -205,17 +205,18 @@ pub fn best_candidate(index: Size, chosen: Design) -> Text {
     + "and a backplate radius of {chosen.backplate.radius_mm} mm.\n\n"
 }
 
-fn cautions(fringing_error: F64, has_thin_margin: Bool, has_large_holes: Bool) -> Text {
-  var text = fringing_caution(fringing_error)
+fn cautions(edge_estimate: F64, has_thin_margin: Bool, has_large_holes: Bool) -> Text {
+  var text = fringing_caution(edge_estimate)
   if has_thin_margin { text.add(margin_caution) }
   if has_large_holes { text.add(holes_caution) }
   text
 }
 
-fn fringing_caution(error: F64) -> Text {
-  if error < fringing_worth_a_caution { return "" }
+fn fringing_caution(edge_estimate: F64) -> Text {
+  if edge_estimate < fringing_worth_a_caution { return "" }
+  percent = (100.0 * edge_estimate).to_fixed(0)
   "\nCaution: the field at the backplate's edges, steps and holes is left out.\n"
-    + "Here that may put the pull-in voltage roughly {(100.0 * error).to_fixed(0)}% too high.\n"
+    + "Here that may put the pull-in voltage roughly {percent}% too high.\n"
 }
 
 pub fn shape_csv(trial: Trial, point: OperatingPoint) -> Text {
@@ -239,7 +240,7 @@ fn cell(value: F64) -> Text { value.to_fixed(places(value, digits: 8)) }
 
 data OutlinePoint { radius_mm: F64, deflection_um: F64 }
 
-// The center, the middle of each ring, and the rim.
+// The center, the middle of each ring, and the clamp.
 fn outline(trial: Trial, point: OperatingPoint) -> List<OutlinePoint> {
   var points: List<OutlinePoint> = [
     OutlinePoint { radius_mm: 0.0, deflection_um: point.shape.center() * 1e6 },

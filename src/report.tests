@@ -14,7 +14,7 @@ fn Figures.corner(self, drawn: Design) -> Corner {
   Corner {
     extremes: [],
     pull_in: trial.bias_v * F64(128 + @kept) / 128.0,
-    fringing_error: F64(@estimate) / 128.0,
+    edge_estimate: F64(@estimate) / 128.0,
     trial,
     response: none,
   }
@@ -39,10 +39,10 @@ fn requiring(margin_percent: NonNegative) -> Design {
 test "an estimate adds just the cautions that it earns to a solution" (figures: Figures) {
   corner = figures.corner(requiring(each(0.0, 50.0)))
   point = if figures.kept > 0 { operating.solve(corner.trial.capsule, 1.0, 10).point } else { none }
-  exact = Solution { pull_in: corner.pull_in, fringing_error: 0.0, point }
+  exact = Solution { pull_in: corner.pull_in, edge_estimate: 0.0, point }
   plain = solution(corner.trial, exact)
   expect not plain.contains("Caution")
-  expect solution(corner.trial, Solution { ..exact, fringing_error: corner.fringing_error })
+  expect solution(corner.trial, Solution { ..exact, edge_estimate: corner.edge_estimate })
     == plain + earned_by([figures])
 }
 
@@ -53,7 +53,7 @@ test "each corner is judged by its own bias and estimate, and a caution comes on
   drawn = requiring(each(0.0, 50.0))
   var capsules: List<Figures> = [first]
   capsules.append(others.filter_map(figures => figures))
-  exact = capsules.map(figures => Corner { ..figures.corner(drawn), fringing_error: 0.0 })
+  exact = capsules.map(figures => Corner { ..figures.corner(drawn), edge_estimate: 0.0 })
   plain = corner_list(drawn, exact)
   expect not plain.contains("Caution")
 

@@ -20,7 +20,7 @@ fn rows_for_disc(command: Str) -> List<List<F64>> {
   lines[1..].map(line => line.split(',').filter_map(cell => cell.to_float()))
 }
 
-test "shape runs from the center to the rim, and prints nothing beyond collapse" with scenarios {
+test "shape runs from the center to the clamp, and prints nothing beyond collapse" with scenarios {
   with_tool(() => {
     answer = run_command("shape mic.json")
     lines = answer.stdout.lines()
