@@ -1,4 +1,5 @@
 import ./backplate { Backplate }
+import ./cautions { Caution, Cautions }
 import ./corners
 import ./samples { Sketch, half_inch }
 import ./tolerances { Tolerance, Tolerances }
@@ -202,9 +203,11 @@ fn Entry.rating(self) -> Rating {
     lowest_sensitivity: F64(@lowest),
     highest_sensitivity: if @is_wide { 100.0 } else { F64(8 - @lowest) },
     resonance_khz: if @is_slow { 19.0 } else { 21.0 },
-    edge_estimate: if @has_cautions { 0.5 } else { 0.0 },
-    has_thin_margin: @has_cautions,
-    has_large_holes: @has_cautions,
+    cautions: if @has_cautions {
+      Cautions { earned: Caution.all, edge_estimate: 0.5 }
+    } else {
+      Cautions { earned: [], edge_estimate: 0.0 }
+    },
   }
 }
 

@@ -26,9 +26,11 @@ pub fn Corner.passes(self) -> Bool {
   @verdict() == :passes
 }
 
-pub fn Corner.has_thin_margin(self) -> Bool { @trial.has_thin_margin(@pull_in, @edge_estimate) }
+pub spec fn Corner.has_thin_margin(self) -> Bool {
+  @trial.has_thin_margin(@pull_in, @edge_estimate)
+}
 
-pub fn Corner.has_large_holes(self) -> Bool { @trial.capsule.backplate.has_large_holes() }
+pub spec fn Corner.has_large_holes(self) -> Bool { @trial.capsule.backplate.has_large_holes() }
 
 pub spec fn Corner.keeps_margin(self) -> Bool {
   @pull_in > @trial.bias_v and @pull_in >= @trial.bias_v * (1.0 + @trial.margin_percent / 100.0)

@@ -2,6 +2,7 @@
 import math { tau }
 import ./amounts { Positive }
 import ./capsule { Capsule, RingCount }
+import ./cautions { Cautions }
 import ./corners { Corner }
 import ./design { Design, Search }
 import ./gap_search { Hundredths, with_gap }
@@ -13,10 +14,8 @@ pub data Rating {
   gap: Hundredths,
   lowest_sensitivity: F64,  // In V/Pa.
   highest_sensitivity: F64,
-  resonance_khz: F64,     // The lowest of any corner.
-  edge_estimate: F64,     // The largest of any corner.
-  has_thin_margin: Bool,  // At any corner.
-  has_large_holes: Bool,  // At any corner.
+  resonance_khz: F64,  // The lowest of any corner.
+  cautions: Cautions,
 }
 
 // These corners all keep the margin, and the figures are theirs.
@@ -28,9 +27,9 @@ pub spec fn Rating.is_of(self, solved: [Corner], mass_g_per_m2: Positive) -> Boo
     and is_least(@lowest_sensitivity, sensitivities)
     and is_greatest(@highest_sensitivity, sensitivities)
     and is_least(@resonance_khz, resonances)
-    and is_greatest(@edge_estimate, solved.map(corner => corner.edge_estimate))
-    and @has_thin_margin == solved.any(corner => corner.has_thin_margin())
-    and @has_large_holes == solved.any(corner => corner.has_large_holes())
+    and is_greatest(@cautions.edge_estimate, solved.map(corner => corner.edge_estimate))
+    and @cautions.earned.has(:margin) == solved.any(corner => corner.has_thin_margin())
+    and @cautions.earned.has(:holes) == solved.any(corner => corner.has_large_holes())
 }
 
 // If any value isn't a number, the extreme isn't either, and so it meets no limit.
@@ -66,15 +65,12 @@ pub fn at_gap(
 
   sensitivities = solved.map(sensitivity)
   resonances = solved.map(corner => resonance_khz(corner.trial.capsule, mass_g_per_m2))
-  edge_estimates = solved.map(corner => corner.edge_estimate)
   Rating {
     gap,
     lowest_sensitivity: sensitivities.min() else panic("there's always a corner"),
     highest_sensitivity: sensitivities.max() else panic("there's always a corner"),
     resonance_khz: resonances.min() else panic("there's always a corner"),
-    edge_estimate: edge_estimates.max() else panic("there's always a corner"),
-    has_thin_margin: solved.any(corner => corner.has_thin_margin()),
-    has_large_holes: solved.any(corner => corner.has_large_holes()),
+    cautions: cautions.of_corners(solved),
   }
 }
 

@@ -2,20 +2,12 @@
 import unicode
 import ./branch
 import ./candidates { Candidate }
+import ./cautions
 import ./corners { Corner }
 import ./design { Design, Search }
 import ./gap_search { Step }
 import ./margin { Trial }
 import ./operating { OperatingPoint, Solution }
-import ./rating { Rating }
-
-const fringing_worth_a_caution = 0.02
-
-const margin_caution =
-  "\nCaution: the margin is too small to cover the field at the edges, so the foil may collapse.\n"
-
-const holes_caution =
-  "\nCaution: holes this large may put the pull-in voltage several percent too high.\n"
 
 // The verdict says that the foil holds, but the program's own estimate says that it wouldn't.
 spec fn is_in_doubt(trial: Trial, pull_in: F64, edge_estimate: F64) -> Bool {
@@ -24,10 +16,10 @@ spec fn is_in_doubt(trial: Trial, pull_in: F64, edge_estimate: F64) -> Bool {
 
 pub fn solution(trial: Trial, solved: Solution) -> Text {
   claim if is_in_doubt(trial, solved.pull_in, solved.edge_estimate) {
-    result.contains(margin_caution)
+    result.contains(cautions.margin_text)
   }
 
-  claim if trial.capsule.backplate.has_large_holes() { result.contains(holes_caution) }
+  claim if trial.capsule.backplate.has_large_holes() { result.contains(cautions.holes_text) }
 
   margin = "{kept(trial, solved.pull_in)} ({trial.margin_percent}% required)"
   var rows: List<List<Text>> = [
@@ -37,11 +29,7 @@ pub fn solution(trial: Trial, solved: Solution) -> Text {
     ["Margin", margin],
     ["Verdict", "{trial.verdict(solved.pull_in).label}, at nominal dimensions"],
   ]
-  earned = cautions(
-    solved.edge_estimate,
-    has_thin_margin: trial.has_thin_margin(solved.pull_in, solved.edge_estimate),
-    has_large_holes: trial.capsule.backplate.has_large_holes(),
-  )
+  earned = cautions.of_capsule(trial, solved.pull_in, solved.edge_estimate).in_full()
   point = solved.point
     else return unicode.format_table(rows, [])
       + "\nThe foil snaps against the backplate at this bias, so there's no operating point.\n"
@@ -84,10 +72,10 @@ fn shape_table(trial: Trial, point: OperatingPoint) -> Text {
 
 pub fn recommendation(chosen: Design, solved: [Corner]) -> Text {
   claim if solved.any(corner => is_in_doubt(corner.trial, corner.pull_in, corner.edge_estimate)) {
-    result.contains(margin_caution)
+    result.contains(cautions.margin_text)
   }
 
-  claim if solved.any(corner => corner.has_large_holes()) { result.contains(holes_caution) }
+  claim if solved.any(corner => corner.has_large_holes()) { result.contains(cautions.holes_text) }
 
   "{corner_list(chosen, solved)}\nRecommended gap: {chosen.gap_um.to_fixed(2)} µm\n"
 }
@@ -102,10 +90,10 @@ pub fn no_multiple(step: Step) -> Text {
 
 pub fn corner_list(drawn: Design, solved: [Corner]) -> Text {
   claim if solved.any(corner => is_in_doubt(corner.trial, corner.pull_in, corner.edge_estimate)) {
-    result.contains(margin_caution)
+    result.contains(cautions.margin_text)
   }
 
-  claim if solved.any(corner => corner.has_large_holes()) { result.contains(holes_caution) }
+  claim if solved.any(corner => corner.has_large_holes()) { result.contains(cautions.holes_text) }
 
   varied = drawn.tolerances.varied()
   var headings: List<Text> = ["#"], units: List<Text> = [""]
@@ -122,18 +110,12 @@ pub fn corner_list(drawn: Design, solved: [Corner]) -> Text {
 
   worst = solved.find_min_by(corner => corner.trial.kept_percent(corner.pull_in))
     else panic("there's always a corner")
-  edge_estimates = solved.map(corner => corner.edge_estimate)
-  edge_estimate = edge_estimates.max_by(estimate => estimate) else panic("there's always a corner")
   passing = solved.count(corner => corner.passes())
   unicode.format_table(rows, alignments)
     + "\nCorners that keep a margin of {drawn.margin_percent}% at a gap of {drawn.gap_um} µm: "
     + "{passing} of {solved.size}.\n"
     + "The worst is number {worst + 1}, with {kept(solved[worst].trial, solved[worst].pull_in)}.\n"
-    + cautions(
-      edge_estimate,
-      has_thin_margin: solved.any(corner => corner.has_thin_margin()),
-      has_large_holes: solved.any(corner => corner.has_large_holes()),
-    )
+    + cautions.of_corners(solved).in_full()
 }
 
 fn corner_row(drawn: Design, number: Int, corner: Corner) -> List<Text> {
@@ -185,38 +167,16 @@ fn candidate_row(number: Int, candidate: Candidate, limits: Search) -> List<Text
       figure(figures.highest_sensitivity * 1e3),
       rounded_up(figures.spread_db(), 2),
       rounded_down(figures.resonance_khz, 2),
-      "{figures.verdict(limits).label}{caution_names(figures)}",
+      "{figures.verdict(limits).label}{figures.cautions.in_brief()}",
     ])
   }
 
   row
 }
 
-fn caution_names(figures: Rating) -> Text {
-  var names = List<Text>()
-  if figures.edge_estimate >= fringing_worth_a_caution { names.push("edges") }
-  if figures.has_thin_margin { names.push("margin") }
-  if figures.has_large_holes { names.push("holes") }
-  if names.is_empty() { "" } else { " (caution: {names.join(", ")})" }
-}
-
 pub fn best_candidate(index: Size, chosen: Design) -> Text {
   "The best is number {index + 1}, with a tension of {chosen.foil.tension_n_per_m} N/m "
     + "and a backplate radius of {chosen.backplate.radius_mm} mm.\n\n"
-}
-
-fn cautions(edge_estimate: F64, has_thin_margin: Bool, has_large_holes: Bool) -> Text {
-  var text = fringing_caution(edge_estimate)
-  if has_thin_margin { text.add(margin_caution) }
-  if has_large_holes { text.add(holes_caution) }
-  text
-}
-
-fn fringing_caution(edge_estimate: F64) -> Text {
-  if edge_estimate < fringing_worth_a_caution { return "" }
-  percent = (100.0 * edge_estimate).to_fixed(0)
-  "\nCaution: the field at the backplate's edges, steps and holes is left out.\n"
-    + "Here that may put the pull-in voltage roughly {percent}% too high.\n"
 }
 
 pub fn shape_csv(trial: Trial, point: OperatingPoint) -> Text {

@@ -28,7 +28,10 @@ fn earned_by(capsules: [Figures]) -> Text {
     text.add("Here that may put the pull-in voltage roughly {percent}% too high.\n")
   }
 
-  if capsules.any(figures => 0 < figures.kept <= figures.estimate) { text.add(margin_caution) }
+  if capsules.any(figures => 0 < figures.kept <= figures.estimate) {
+    text.add(cautions.margin_text)
+  }
+
   text
 }
 
