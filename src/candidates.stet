@@ -4,7 +4,8 @@ import ./backplate { Backplate }
 import ./capsule { RingCount }
 import ./corners
 import ./design { BadDesign, Choices, Design, Foil, Search }
-import ./gap_search { Hundredths, Step, with_gap }
+import ./gap_search
+import ./gaps { Hundredths, Step, round_down, with_gap }
 import ./operating
 import ./rating { Rating }
 
@@ -146,7 +147,7 @@ fn choose_gap(drawn: Design, mass: Positive, step: Step, ring_count: RingCount) 
   }
 
   :found(least) = gap_search.thinnest_spacer(drawn, step, ring_count) else return none
-  cap = round_down(min(widening_cap, gap_search.widest(drawn)), step)
+  cap = round_down(min(widening_cap, gaps.widest(drawn)), step)
   if cap <= least or will_do(drawn, least, mass, ring_count) { return least }
 
   var too_small = least, enough = leap(least, step, cap)
@@ -223,7 +224,7 @@ spec fn Stretch.is_long_and_good(
   step: Step,
   ring_count: RingCount,
 ) -> Bool {
-  most = min(10_000, gap_search.widest(drawn))
+  most = min(10_000, gaps.widest(drawn))
   @from <= @to <= most
     and @from % step.units == 0
     and @to % step.units == 0
@@ -234,8 +235,6 @@ spec fn Stretch.is_long_and_good(
       }
     }
 }
-
-fn round_down(gap: Size, step: Step) -> Int { gap - gap % step.units }
 
 // Whether a gap keeps the margin and meets the spread limit.
 fn will_do(drawn: Design, gap: Hundredths, mass: Positive, ring_count: RingCount) -> Bool {

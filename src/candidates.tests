@@ -46,7 +46,7 @@ test "the search goes on past a candidate that's refused, and one with no gap" {
 }
 
 fn spread_at(drawn: Design, gap: Hundredths) -> F64 {
-  levels = corners.solve_all(gap_search.with_gap(drawn, gap), 10)
+  levels = corners.solve_all(with_gap(drawn, gap), 10)
     .filter_map(corner => corner.response)
     .map(response => response.sensitivity)
     .sorted()

@@ -5,24 +5,12 @@ import ./capsule { RingCount }
 import ./corners
 import ./design { Design }
 import ./extremes { Extreme, combinations }
-
-// Gaps are counted in hundredths of a micron, so the one that's printed is exactly the one that
-// passed.
-pub type Hundredths = Int where 1 <= it <= 100_000_000
-
-pub type Microns = Decimal(2)
-
-// Spacers come in whole multiples of this. Its `units` are hundredths.
-pub type Step = Microns where 0.01 <= it <= 100, "must be from 0.01 to 100"
+import ./gaps { Hundredths, Step, widest, with_gap }
 
 pub type Spacer =
   | found(Hundredths)
   | no_multiple  // Some gap would do, but no multiple of the step.
   | no_gap
-
-pub fn with_gap(drawn: Design, gap: Hundredths) -> Design {
-  Design { ..drawn, gap_um: F64(gap) / 100.0 }
-}
 
 // The smallest gap, rounded up to a multiple of the step. The multiple below may be nearer, but it
 // would miss the margin.
@@ -59,7 +47,7 @@ pub fn thinnest_spacer(drawn: Design, step: Step, ring_count: RingCount) -> Spac
   least = smallest(drawn, ring_count) else return :no_gap
 
   // The first of these should pass, but it's only tested that a wider gap is always safer.
-  var gap = least.round_up(step.units)
+  var gap = gaps.round_up(least, step)
   while gap <= widest(drawn) {
     invariant gap >= least and gap % step.units == 0
     invariant every skipped: Hundredths {
@@ -111,12 +99,6 @@ pub fn smallest(drawn: Design, ring_count: RingCount) -> Hundredths? {
   }
 
   enough
-}
-
-// The foil's radius, or the nearest gap to it that a design can have at its high extreme.
-pub fn widest(drawn: Design) -> Hundredths {
-  most_um = 1e6 - drawn.tolerances.offset(:gap_um, :high).ceil()
-  min(drawn.foil.radius_mm * 1e5, most_um * 100.0).round().to_int_clamped(1, 100_000_000)
 }
 
 fn all_pass(drawn: Design, gap: Hundredths, ring_count: RingCount) -> Bool {

@@ -9,7 +9,8 @@ import ./capsule { RingCount }
 import ./corners
 import ./design { BadDesign, Design }
 import ./extremes { combinations }
-import ./gap_search { Step }
+import ./gap_search
+import ./gaps { Step }
 import ./operating
 import ./rating
 import ./report
@@ -190,7 +191,7 @@ fn recommend_gap(drawn: Design, step: Step, ring_count: RingCount) -> Answer {
     :no_gap => return Answer { text: report.no_gap(drawn), is_good: false }
   }
 
-  chosen = gap_search.with_gap(drawn, gap)
+  chosen = gaps.with_gap(drawn, gap)
   Answer {
     text: report.recommendation(chosen, corners.solve_all(chosen, ring_count)),
     is_good: true,
@@ -251,8 +252,7 @@ fn search(drawn: Design, step: Step, ring_count: RingCount) -> Answer {
   tried = candidates.try_all(drawn, step, ring_count)
   listed = report.candidate_list(tried, drawn.search)
   best = candidates.best(tried, drawn.search) else return Answer { text: listed, is_good: false }
-  chosen =
-    gap_search.with_gap(candidates.with_pair(drawn, tried[best.index].pair), best.figures.gap)
+  chosen = gaps.with_gap(candidates.with_pair(drawn, tried[best.index].pair), best.figures.gap)
   solved = corners.solve_all(chosen, ring_count)
 
   // These are the corners that the best was rated by.

@@ -5,7 +5,7 @@ import ./capsule { Capsule, RingCount }
 import ./cautions { Cautions }
 import ./corners { Corner }
 import ./design { Design, Search }
-import ./gap_search { Hundredths, with_gap }
+import ./gaps { Hundredths, with_gap }
 
 // The first zero of the Bessel function J0, which sets a drum's lowest mode.
 const first_mode = 2.404826

@@ -5,7 +5,7 @@ import ./candidates { Candidate }
 import ./cautions
 import ./corners { Corner }
 import ./design { Design, Search }
-import ./gap_search { Step }
+import ./gaps { Step }
 import ./margin { Trial }
 import ./operating { OperatingPoint, Solution }
 
@@ -162,7 +162,7 @@ fn candidate_row(number: Int, candidate: Candidate, limits: Search) -> List<Text
     :refused(_) => row.append(["-", "-", "-", "-", "-", "refused"])
     :no_gap => row.append(["-", "-", "-", "-", "-", "no gap"])
     :rated(figures) => row.append([
-      (F64(figures.gap) / 100.0).to_fixed(2),
+      gaps.in_microns(figures.gap).to_fixed(2),
       figure(figures.lowest_sensitivity * 1e3),
       figure(figures.highest_sensitivity * 1e3),
       rounded_up(figures.spread_db(), 2),
