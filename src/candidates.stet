@@ -4,13 +4,10 @@ import ./backplate { Backplate }
 import ./capsule { RingCount }
 import ./corners
 import ./design { BadDesign, Choices, Design, Foil, Search }
-import ./gap_search
-import ./gaps { Hundredths, Step, round_down, with_gap }
+import ./gaps { Step, with_gap }
 import ./operating
 import ./rating { Rating }
-
-// No gap is widened past 100 µm for the sake of its spread.
-const widening_cap = 10_000
+import ./widening
 
 pub data Candidate { pair: Pair, outcome: Outcome }
 
@@ -102,150 +99,20 @@ fn try_one(drawn: Design, mass: Positive, step: Step, ring_count: RingCount) -> 
   }
 
   claim if succeeds and result is :rated(figures) {
-    choose_gap(drawn, mass, step, ring_count) == figures.gap
+    widening.choose_gap(drawn, mass, step, ring_count) == figures.gap
   }
 
-  claim if succeeds and result is :no_gap { choose_gap(drawn, mass, step, ring_count) is none }
+  claim if succeeds and result is :no_gap {
+    widening.choose_gap(drawn, mass, step, ring_count) is none
+  }
 
   {
-    gap = choose_gap(drawn, mass, step, ring_count) else return :no_gap
+    gap = widening.choose_gap(drawn, mass, step, ring_count) else return :no_gap
     figures = rating.at_gap(drawn, gap, mass, ring_count) else panic("this gap keeps the margin")
     Outcome.rated(figures)
   } catch BadDesign(bad) {
     :refused(bad.reason)
   }
-}
-
-// The thinnest spacer that keeps the margin, or a thicker one if that meets the spread limit. The
-// spread can dip and rise again, so this leaps outward to a gap that will do, and then narrows down
-// that last leap.
-fn choose_gap(drawn: Design, mass: Positive, step: Step, ring_count: RingCount) -> Hundredths? {
-  claim if succeeds and result is some(gap) { gap % step.units == 0 }
-  claim if succeeds {
-    (result is none) == (gap_search.thinnest_spacer(drawn, step, ring_count) is not :found(_))
-  }
-
-  claim if succeeds
-      and result is some(gap)
-      and gap_search.thinnest_spacer(drawn, step, ring_count) is :found(first)
-      and gap != first {
-    first < gap <= 10_000
-      and will_do(drawn, gap, mass, ring_count)
-      and not will_do(drawn, gap - step.units, mass, ring_count)
-      and not will_do(drawn, first, mass, ring_count)
-  }
-
-  // Wherever a long stretch of gaps will do, the chosen gap does too, and is no wider than any.
-  claim if succeeds
-      and result is some(gap)
-      and gap_search.thinnest_spacer(drawn, step, ring_count) is :found(first) {
-    every stretch: Stretch {
-      if first <= stretch.from and stretch.is_long_and_good(drawn, mass, step, ring_count) {
-        gap <= stretch.from and will_do(drawn, gap, mass, ring_count)
-      }
-    }
-  }
-
-  :found(least) = gap_search.thinnest_spacer(drawn, step, ring_count) else return none
-  cap = round_down(min(widening_cap, gaps.widest(drawn)), step)
-  if cap <= least or will_do(drawn, least, mass, ring_count) { return least }
-
-  var too_small = least, enough = leap(least, step, cap)
-  while not will_do(drawn, enough, mass, ring_count) {
-    invariant least <= too_small < enough <= cap
-    invariant too_small % step.units == 0 and enough % step.units == 0
-    invariant not will_do(drawn, too_small, mass, ring_count)
-    invariant every stretch: Stretch {
-      if least <= stretch.from and stretch.is_long_and_good(drawn, mass, step, ring_count) {
-        too_small < stretch.from and enough <= stretch.to
-      }
-    }
-
-    if enough == cap { return least }
-    (too_small, enough) = (enough, leap(enough, step, cap))
-  }
-
-  narrow_down(drawn, too_small, enough, mass, step, ring_count)
-}
-
-// The next multiple to try, which is at most 10% or one step wider, whichever is more.
-fn leap(gap: Hundredths, step: Step, cap: Hundredths) -> Hundredths {
-  claim if gap < cap and gap % step.units == 0 and cap % step.units == 0 {
-    gap < result <= cap
-      and result % step.units == 0
-      and (result == gap + step.units or 10 * result <= 11 * gap)
-  }
-
-  min(max(round_down(gap + gap / 10, step), gap + step.units), cap)
-}
-
-// Between a multiple that won't do and a wider one that will, finds one that will do where one step
-// less won't.
-fn narrow_down(
-  drawn: Design,
-  bad: Hundredths,
-  good: Hundredths,
-  mass: Positive,
-  step: Step,
-  ring_count: RingCount,
-) -> Hundredths {
-  proved require bad < good and bad % step.units == 0 and good % step.units == 0
-  proved require will_do(drawn, bad, mass, ring_count) returns false
-  proved require will_do(drawn, good, mass, ring_count) returns true
-  claim if succeeds {
-    bad + step.units <= result <= good
-      and result % step.units == 0
-      and will_do(drawn, result, mass, ring_count) returns true
-      and will_do(drawn, result - step.units, mass, ring_count) returns false
-  }
-
-  var too_small = bad, enough = good
-  while enough - too_small > step.units {
-    invariant bad <= too_small < enough <= good
-    invariant too_small % step.units == 0 and enough % step.units == 0
-    invariant will_do(drawn, enough, mass, ring_count)
-    invariant not will_do(drawn, too_small, mass, ring_count)
-
-    middle = round_down((too_small + enough) / 2, step)
-    if will_do(drawn, middle, mass, ring_count) { enough = middle } else { too_small = middle }
-  }
-
-  enough
-}
-
-// The multiples of the step from one to another.
-data Stretch { from: Hundredths, to: Hundredths }
-
-// They all will do, and they end at the cap or lie between gaps that are over 10% apart.
-spec fn Stretch.is_long_and_good(
-  self,
-  drawn: Design,
-  mass: Positive,
-  step: Step,
-  ring_count: RingCount,
-) -> Bool {
-  most = min(10_000, gaps.widest(drawn))
-  @from <= @to <= most
-    and @from % step.units == 0
-    and @to % step.units == 0
-    and (@to + step.units > most or 10 * (@to + step.units) > 11 * (@from - step.units))
-    and every gap: Hundredths {
-      if @from <= gap <= @to and gap % step.units == 0 {
-        will_do(drawn, gap, mass, ring_count) returns true
-      }
-    }
-}
-
-// Whether a gap keeps the margin and meets the spread limit.
-fn will_do(drawn: Design, gap: Hundredths, mass: Positive, ring_count: RingCount) -> Bool {
-  claim if succeeds {
-    result
-      == (rating.at_gap(drawn, gap, mass, ring_count) is some(own)
-        and own.meets_spread(drawn.search))
-  }
-
-  rating.at_gap(drawn, gap, mass, ring_count) is some(figures)
-    and figures.meets_spread(drawn.search)
 }
 
 // A candidate's rating, if it passes.

@@ -2,7 +2,7 @@
 import ./amounts { NonNegative, Positive }
 import ./backplate { Backplate, Degrees, HoleCircle, HoleCount, ProfilePoint }
 import ./capsule { Capsule }
-import ./design { Design }
+import ./design { Design, Search }
 import ./tolerances { Tolerances }
 
 pub const half_inch_json: [u8] = embed "../examples/half-inch.json"
@@ -11,6 +11,13 @@ pub fn half_inch() -> Design { design.parse(half_inch_json) }
 
 // The example with no tolerances, so that its nominal capsule is its one corner.
 pub fn exact_half_inch() -> Design { Design { ..half_inch(), tolerances: Tolerances {} } }
+
+// The example, with the mass that a search needs.
+pub fn searching(search: Search) -> Design {
+  var drawn = Design { ..half_inch(), search }
+  drawn.foil.mass_g_per_m2 = 44.5
+  drawn
+}
 
 // What a designer's file gives for a size that's written to the micron.
 pub fn mm(microns: Int) -> F64 { F64(microns) / 1000.0 }
