@@ -12,6 +12,7 @@ import ./extremes { combinations }
 import ./gap_search
 import ./gaps { Step }
 import ./operating
+import ./ranking
 import ./rating
 import ./report
 
@@ -222,7 +223,7 @@ fn search(drawn: Design, step: Step, ring_count: RingCount) -> Answer {
 
   claim before report.recommendation(shown, figures) {
     candidates.try_all(drawn, step, ring_count) returns all
-      and candidates.best(all, drawn.search) is some(winner)
+      and ranking.best(all, drawn.search) is some(winner)
       and identical(shown, Design {
         ..candidates.with_pair(drawn, all[winner.index].pair),
         gap_um: F64(winner.figures.gap) / 100.0,
@@ -251,7 +252,7 @@ fn search(drawn: Design, step: Step, ring_count: RingCount) -> Answer {
 
   tried = candidates.try_all(drawn, step, ring_count)
   listed = report.candidate_list(tried, drawn.search)
-  best = candidates.best(tried, drawn.search) else return Answer { text: listed, is_good: false }
+  best = ranking.best(tried, drawn.search) else return Answer { text: listed, is_good: false }
   chosen = gaps.with_gap(candidates.with_pair(drawn, tried[best.index].pair), best.figures.gap)
   solved = corners.solve_all(chosen, ring_count)
 
