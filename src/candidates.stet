@@ -32,6 +32,13 @@ pub fn try_all(drawn: Design, step: Step, ring_count: RingCount) -> List<Candida
     }
   }
 
+  // Every gap in a row can be bought.
+  claim if succeeds {
+    every candidate in result {
+      if candidate.outcome is :rated(figures) { figures.gap % step.units == 0 }
+    }
+  }
+
   mass = drawn.foil.mass_g_per_m2 else fail BadDesign { reason: "search needs foil.mass_g_per_m2" }
   pairs(drawn).map(pair => Candidate {
     pair,

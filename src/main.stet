@@ -6,7 +6,7 @@ import ./amounts { Positive }
 import ./branch { Unsolved }
 import ./candidates
 import ./capsule { RingCount }
-import ./corners
+import ./corners { Corner }
 import ./design { BadDesign, Design }
 import ./extremes { combinations }
 import ./gap_search
@@ -16,7 +16,9 @@ import ./ranking
 import ./rating
 import ./report
 
-// Whichever command asks for a report, it has a sensitivity only for a bias below pull-in.
+// The claims up here hold for every command. Each command's function then claims what's its own.
+
+// A report has a sensitivity only for a bias below pull-in.
 claim before report.solution(trial, solved) {
   solved.point is none or trial.bias_v < solved.pull_in
 }
@@ -27,12 +29,15 @@ claim before report.corner_list(_, solved) {
   }
 }
 
-// A list of corners has every combination once, and comes with a recommendation only if all pass.
+// A list of corners has every combination once.
 claim before report.corner_list(drawn, solved) {
   solved.map(corner => corner.extremes) == combinations(drawn.tolerances.varied().size)
 }
 
-claim before report.recommendation(chosen, solved) {
+// A gap is recommended only with that design's own corners, and only if they all keep the margin.
+claim before report.recommendation(chosen, solved) { is_safe_to_recommend(chosen, solved) }
+
+spec fn is_safe_to_recommend(chosen: Design, solved: [Corner]) -> Bool {
   every corner in solved { corner.is_of(chosen) and corner.keeps_margin() }
 }
 
@@ -162,6 +167,7 @@ fn list_corners(drawn: Design, ring_count: RingCount) -> Answer {
 }
 
 fn recommend_gap(drawn: Design, step: Step, ring_count: RingCount) -> Answer {
+  // Each of the three answers is given only when it's the true one.
   claim if succeeds {
     report.recommendation called or report.no_gap called or report.no_multiple called
   }
@@ -178,13 +184,12 @@ fn recommend_gap(drawn: Design, step: Step, ring_count: RingCount) -> Answer {
       and identical(figures, corners.solve_all(shown, ring_count))
   }
 
-  claim before report.recommendation(shown, figures) {
-    every corner in figures { corner.is_of(shown) and corner.keeps_margin() }
-  }
-
   claim if succeeds {
     result.is_good == (gap_search.thinnest_spacer(drawn, step, ring_count) is :found(_))
   }
+
+  // This is a step and not a new promise. The same claim at the top of the file is proved from it.
+  claim before report.recommendation(chosen, solved) { is_safe_to_recommend(chosen, solved) }
 
   gap = match gap_search.thinnest_spacer(drawn, step, ring_count) {
     :found(multiple) => multiple
@@ -200,27 +205,22 @@ fn recommend_gap(drawn: Design, step: Step, ring_count: RingCount) -> Answer {
 }
 
 fn search(drawn: Design, step: Step, ring_count: RingCount) -> Answer {
+  // The rows are this design's candidates, judged by its own limits.
   claim if succeeds { report.candidate_list called }
   claim before report.candidate_list(shown, limits) {
     identical(shown, candidates.try_all(drawn, step, ring_count))
       and identical(limits, drawn.search)
   }
 
-  // Every gap in a row can be bought.
-  claim before report.candidate_list(shown, _) {
-    every candidate in shown {
-      if candidate.outcome is :rated(figures) { figures.gap % step.units == 0 }
-    }
-  }
-
-  // There's a recommendation just when a candidate passes, and it's the best one at its own gap.
-  claim if succeeds { result.is_good == (report.recommendation called) }
+  // The answer is good, and has a recommendation, just when a candidate passes.
   claim if succeeds {
-    result.is_good == any candidate in candidates.try_all(drawn, step, ring_count) {
-      candidate.passing(drawn.search) is not none
-    }
+    result.is_good == (report.recommendation called)
+      and result.is_good == any candidate in candidates.try_all(drawn, step, ring_count) {
+        candidate.passing(drawn.search) is not none
+      }
   }
 
+  // What's recommended is the best candidate at its own gap, with the corners that it was rated by.
   claim before report.recommendation(shown, figures) {
     candidates.try_all(drawn, step, ring_count) returns all
       and ranking.best(all, drawn.search) is some(winner)
@@ -234,21 +234,16 @@ fn search(drawn: Design, step: Step, ring_count: RingCount) -> Answer {
       and winner.figures.verdict(drawn.search) == :passes
   }
 
-  claim before report.recommendation(shown, figures) {
-    every corner in figures { corner.is_of(shown) and corner.keeps_margin() }
-  }
-
-  claim before report.corner_list(shown, figures) {
-    figures.map(corner => corner.extremes) == combinations(shown.tolerances.varied().size)
-      and every corner in figures { corner.trial.bias_v < corner.pull_in }
-  }
-
-  // No corner that's shown with the recommendation rings below the limit.
+  // None of those corners rings below the limit. The claim above implies this only if `is_of` and
+  // `verdict` mean what they should, so this one does without them.
   claim before report.recommendation(_, figures) {
     if drawn.search.min_resonance_khz is some(least) and drawn.foil.mass_g_per_m2 is some(mass) {
       every corner in figures { rating.resonance_khz(corner.trial.capsule, mass) >= least }
     }
   }
+
+  // This is a step and not a new promise. The same claim at the top of the file is proved from it.
+  claim before report.recommendation(chosen, solved) { is_safe_to_recommend(chosen, solved) }
 
   tried = candidates.try_all(drawn, step, ring_count)
   listed = report.candidate_list(tried, drawn.search)
@@ -256,7 +251,7 @@ fn search(drawn: Design, step: Step, ring_count: RingCount) -> Answer {
   chosen = gaps.with_gap(candidates.with_pair(drawn, tried[best.index].pair), best.figures.gap)
   solved = corners.solve_all(chosen, ring_count)
 
-  // These are the corners that the best was rated by.
+  // These steps promise nothing. They show the prover that the best was rated by these corners.
   prove tried[best.index].outcome is :rated(own) and identical(own, best.figures)
   prove drawn.foil.mass_g_per_m2 is some(mass) and best.figures.is_of(solved, mass)
   prove every corner in solved { corner.passes() }
