@@ -30,7 +30,7 @@ None.
 - If any corner can't be built, `corners` and `gap` refuse the design.
 
 ### Collapse
-- A bias within a billionth of the pull-in voltage counts as collapse, even if the margin is 0.
+- A bias within a billionth of the pull-in voltage counts as collapse, even if the margin is 0. One that's two billionths or more below it gets an operating point, unless the solver fails.
 - A foil that would touch a sharp peak before the turning point collapses there, and that's its pull-in voltage.
 
 ### Gaps
@@ -39,6 +39,7 @@ None.
 - `search` tries no gap that `gap` wouldn't. So where the nominal foil's radius sets its cap, that's taken to the nearest 0.01 µm, and the cap is lower if the gap's tolerance would take it past 1,000,000 µm.
 
 ### Reports
+- If a gap would do but no multiple of the step up to the foil's radius will, `gap` prints only a line that says so.
 - Reports round pull-in voltages and margins down.
 - On a list of corners, the caution about the edges gives the largest estimate among them.
 - `curve` includes the unstable branch, labeled as such, until the narrowest gap is a quarter of what it was at the turn, or the foil meets the metal. Its last stable row is the pull-in voltage itself, to the nearest 8 digits, and isn't an operating point.

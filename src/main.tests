@@ -2,10 +2,12 @@
 import server/scenarios { CommandResult, run_command }
 import ./samples { half_inch_json }
 
-// The machine has the example, as mic.json.
-pub fn with_tool(scene: fn()) {
-  scenarios.run(main, autostart: false, files: [("mic.json", half_inch_json.utf8_lossy())], scene)
+pub fn with_files(files: [(Str, [u8])], scene: fn()) {
+  scenarios.run(main, autostart: false, files: files, scene)
 }
+
+// The machine has the example, as mic.json.
+pub fn with_tool(scene: fn()) { with_files([("mic.json", half_inch_json)], scene) }
 
 pub fn refusal(message: Str) -> CommandResult {
   CommandResult { exit_code: 2, stderr: "pullin: {message}\n" }
