@@ -12,8 +12,16 @@ const widening_cap = 10_000
 
 // Returns none if `gap` would recommend none. `GapChooser.choose` claims which gap it is.
 pub fn choose_gap(drawn: Design, mass: Positive, step: Step, ring_count: RingCount) -> Hundredths? {
-  // A solver failure is never passed over, or mistaken for a design that's refused.
-  claim if succeeds or fails BadDesign(_) { operating.solve never failed }
+  // The answer is that of a chooser for just these arguments, so its claims hold of this gap.
+  claim if succeeds {
+    any GapChooser.choose(chooser) returned chosen {
+      chosen == result
+        and identical(chooser.drawn, drawn)
+        and chooser.mass == mass
+        and chooser.step == step
+        and chooser.ring_count == ring_count
+    }
+  }
 
   GapChooser { drawn, mass, step, ring_count }.choose()
 }
@@ -24,6 +32,10 @@ data GapChooser { drawn: Design, mass: Positive, step: Step, ring_count: RingCou
 // The first gap, or a wider one if that meets the spread limit. The spread can dip and rise again,
 // so this leaps outward to a gap that will do, and then narrows down that last leap.
 fn GapChooser.choose(self) -> Hundredths? {
+  // A solver failure is never passed over, or mistaken for a design that's refused. The methods
+  // below claim the same, as steps that keep this proof quick.
+  claim if succeeds or fails BadDesign(_) { operating.solve never failed }
+
   claim if succeeds and result is some(gap) { gap % @step.units == 0 }
   claim if succeeds { (result is none) == (@first_gap() is not :found(_)) }
 
@@ -68,6 +80,7 @@ fn GapChooser.choose(self) -> Hundredths? {
 
 // What `gap` would recommend.
 fn GapChooser.first_gap(self) -> Spacer {
+  claim if succeeds or fails BadDesign(_) { operating.solve never failed }
   claim if succeeds {
     result == gap_search.thinnest_spacer(@drawn, @step, @ring_count)
   }
@@ -77,6 +90,7 @@ fn GapChooser.first_gap(self) -> Spacer {
 
 // Whether a gap keeps the margin and meets the spread limit.
 fn GapChooser.will_do(self, gap: Hundredths) -> Bool {
+  claim if succeeds or fails BadDesign(_) { operating.solve never failed }
   claim if succeeds {
     result
       == (rating.at_gap(@drawn, gap, @mass, @ring_count) is some(own)
@@ -104,6 +118,7 @@ fn GapChooser.narrow_down(self, bad: Hundredths, good: Hundredths) -> Hundredths
   proved require bad < good and bad % @step.units == 0 and good % @step.units == 0
   proved require @will_do(bad) returns false
   proved require @will_do(good) returns true
+  claim if succeeds or fails BadDesign(_) { operating.solve never failed }
   claim if succeeds {
     bad + @step.units <= result <= good
       and result % @step.units == 0
